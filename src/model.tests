@@ -1,0 +1,65 @@
+// A slow, plain model of the puzzle, for the tests of other modules. It shares the program's types,
+// but none of its logic.
+import ./choir { Lineup, Remark, Singer, Statement }
+import ./facts { Fact }
+
+const heights = [3, 3, 3, 2, 2, 2, 1, 1, 1]
+const columns = [1, 2, 3, 1, 2, 3, 1, 2, 3]
+
+pub fn is_true(statement: Statement, spots: [Int]) -> Bool {
+  (a, b) = (spots[statement.subject], spots[statement.object])
+  is_related = match statement.relation {
+    :beside => heights[a] == heights[b] and (columns[a] - columns[b]).abs() == 1
+    :just_left => heights[a] == heights[b] and columns[a] + 1 == columns[b]
+    :behind => heights[a] == heights[b] + 1 and columns[a] == columns[b]
+    :below => heights[a] < heights[b]
+  }
+
+  if statement.is_denial { not is_related } else { is_related }
+}
+
+// Returns the lineups that fit the remarks and the facts, stopping at `limit` of them.
+pub fn lineups(remarks: [Remark], known: [Fact], limit: Int) -> List<Lineup> {
+  var found = List<Lineup>(), spots = List<Int>()
+  for tenor in 0..9 { extend(remarks, known, tenor, limit, edit spots, edit found) }
+  found
+}
+
+// `spots` has the places of the first few singers.
+fn extend(
+  remarks: [Remark],
+  known: [Fact],
+  tenor: Singer,
+  limit: Int,
+  edit spots: List<Int>,
+  edit found: List<Lineup>,
+) {
+  if found.size >= limit { return }
+  for Remark { speaker, statement } in remarks {
+    is_settled = statement.subject < spots.size and statement.object < spots.size
+    if is_settled and is_true(statement, spots) == (speaker == tenor) { return }
+  }
+
+  for fact in known {
+    match fact {
+      :stands(singer, allowed) => if singer < spots.size and not allowed.has(spots[singer]) {
+        return
+      }
+      :tenor_among(singers) => if not singers.has(tenor) { return }
+    }
+  }
+
+  if spots.size == 9 {
+    var lineup = Lineup { spots: [0; 9], tenor }
+    for singer, spot in spots { lineup.spots[singer] = spot }
+    found.push(lineup)
+    return
+  }
+
+  for spot in 0..9 {
+    if spots.has(spot) { continue }
+    spots.push(spot)
+    extend(remarks, known, tenor, limit, edit spots, edit found)
+    _ = spots.pop()
+  }
+}
