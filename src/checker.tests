@@ -1,10 +1,7 @@
 import random
 import ./choir { Relation }
 import ./model
-
-fn remark(speaker: Singer, subject: Singer, relation: Relation, object: Singer) -> Remark {
-  Remark { speaker, statement: Statement { subject, relation, object } }
-}
+import ./samples { remark }
 
 test "a remark forces nothing until its speaker is cleared" {
   remarks = [remark(0, 1, :behind, 2)]

@@ -82,6 +82,11 @@ pub fn Statement.object_spots(self, subject: Spot) -> Nine {
 
 pub fn Statement.opposite(self) -> Statement { Statement { ..self, is_denial: not @is_denial } }
 
+// Returns what the remark tells you, once you know whether its speaker is truthful.
+pub fn Remark.meaning(self, is_truthful: Bool) -> Statement {
+  if is_truthful { @statement } else { @statement.opposite() }
+}
+
 // Returns the singers whom this is about.
 pub fn Statement.singers(self) -> Nine { nine.only(@subject).union(nine.only(@object)) }
 

@@ -1,0 +1,127 @@
+// The kinds of reasoning that a person would use, and what each concludes.
+import ./choir { Remark, Singer, Spot, Statement }
+import ./facts { Fact }
+import ./knowledge { Knowledge }
+import ./nine { Nine }
+
+pub type Grade = easy
+
+// From the simplest to the hardest.
+pub table Kind | grade: Grade | title: Str {
+  elimination  | :easy        | "elimination"
+  direct       | :easy        | "direct reading"
+  testing      | :easy        | "testing a remark"
+  clash        | :easy        | "clash"
+}
+
+// A position in a case's list of remarks.
+pub type RemarkId = Size
+
+// One piece of reasoning.
+pub type Move =
+  | last_spot(Singer)               // The singer has nowhere else to go.
+  | last_singer(Singer, Spot)       // Nobody else can stand there.
+  | follow(List<RemarkId>, Singer)  // Remarks known to be true or false limit the singer's spots.
+  | clash(List<RemarkId>)           // They can't all be true, so one of the speakers is the tenor.
+  | vouch(List<RemarkId>)           // They wouldn't fit if the first one's speaker were the tenor.
+
+pub fn Move.kind(self) -> Kind {
+  match self {
+    :last_spot(_) | :last_singer(_, _) => :elimination
+    :follow(_, _) => :direct
+    :clash([_]) | :vouch(_) => :testing
+    :clash(_) => :clash
+  }
+}
+
+// Returns the remarks that the move uses, in order.
+pub fn Move.remarks(self) -> List<RemarkId> {
+  match self {
+    :last_spot(_) | :last_singer(_, _) => []
+    :follow(ids, _) | :clash(ids) | :vouch(ids) => ids.sorted()
+  }
+}
+
+// Returns what the move shows, or none if it doesn't apply or adds nothing to what's known. The
+// fact sums up all that's then known about its singer's spot, or about the tenor.
+pub fn Move.conclusion(self, remarks: [Remark], known: Knowledge) -> Fact? {
+  match self {
+    :last_spot(singer) => {
+      is_last = known.spots(singer).size() <= 1 and known.place_of(singer) is none
+      if is_last { :stands(singer, known.spots(singer)) } else { none }
+    }
+    :last_singer(singer, spot) => {
+      candidates = nine.matching(other => known.spots(other).has(spot))
+      if candidates == nine.only(singer) {
+        limit_spots(known, singer, nine.only(spot))
+      } else {
+        none
+      }
+    }
+    :follow(ids, singer) => {
+      var statements = List<Statement>()
+      for id in ids {
+        statements.push(remarks[id].meaning(try known.is_truthful(remarks[id].speaker)))
+      }
+
+      limit_spots(known, singer, known.spots_if(singer, statements))
+    }
+    :clash(ids) => {
+      fact = try limit_suspects(known, nine.of(ids.map(id => remarks[id].speaker)))
+      if known.has_room_for(ids.map(id => remarks[id].statement)) { none } else { fact }
+    }
+    :vouch(ids) => {
+      suspect = remarks[ids[0]].speaker
+      fact = try limit_suspects(known, nine.only(suspect).complement())
+      if_tenor = ids.map(id => remarks[id].meaning(remarks[id].speaker != suspect))
+      if known.has_room_for(if_tenor) { none } else { fact }
+    }
+  }
+}
+
+fn limit_spots(known: Knowledge, singer: Singer, spots: Nine) -> Fact? {
+  before = known.spots(singer)
+  if before.is_within(spots) { none } else { :stands(singer, before.intersection(spots)) }
+}
+
+fn limit_suspects(known: Knowledge, singers: Nine) -> Fact? {
+  before = known.suspects()
+  if before.is_within(singers) { none } else { :tenor_among(before.intersection(singers)) }
+}
+
+// Returns every move of this kind that could ever apply to these remarks.
+pub fn Kind.moves(self, remarks: [Remark]) -> List<Move> {
+  var moves = List<Move>()
+  match self {
+    :elimination => for singer in 0..9 {
+      moves.push(:last_spot(singer))
+      for spot in 0..9 { moves.push(:last_singer(singer, spot)) }
+    }
+    :direct => for id, remark in remarks {
+      for singer in remark.statement.singers() { moves.push(:follow([id], singer)) }
+    }
+    :testing => for id in 0..remarks.size {
+      moves.push(:clash([id]))
+      moves.push(:vouch([id]))
+    }
+    :clash => for (a, b) in linked_pairs(remarks) { moves.push(:clash([a, b])) }
+  }
+
+  moves
+}
+
+// Two remarks are linked if there's a singer whom both are about.
+fn are_linked(a: Remark, b: Remark) -> Bool {
+  not a.statement.singers().intersection(b.statement.singers()).is_empty()
+}
+
+fn linked_pairs(remarks: [Remark]) -> List<(RemarkId, RemarkId)> {
+  var pairs = List<(RemarkId, RemarkId)>()
+  for a in 0..remarks.size {
+    for b in a + 1..remarks.size {
+      if are_linked(remarks[a], remarks[b]) { pairs.push((a, b)) }
+    }
+  }
+
+  pairs
+}

@@ -1,0 +1,51 @@
+import ./samples { denial, remark, stands, tenor_among }
+
+fn concludes(move: Move, remarks: [Remark], known: [Fact]) -> Fact? {
+  move.conclusion(remarks, Knowledge.new(known))
+}
+
+test "a singer takes the last spot that's left to them, once" {
+  known = [stands(0, [3, 4]), stands(1, [4])]
+  expect concludes(:last_spot(0), [], known) == stands(0, [3])
+  expect concludes(:last_spot(0), [], known[..1]) is none
+  expect concludes(:last_spot(1), [], known) is none
+}
+
+test "a spot goes to the last singer who can stand there" {
+  var known = List<Fact>()
+  for singer in 1..9 {
+    expect concludes(:last_singer(0, 8), [], known) is none
+    known.push(:stands(singer, nine.only(8).complement()))
+  }
+
+  expect concludes(:last_singer(0, 8), [], known) == stands(0, [8])
+}
+
+test "a remark is followed only once its speaker's voice is known" {
+  remarks = [remark(0, 1, :behind, 2)]
+  move = Move.follow([0], 1)
+  expect concludes(move, remarks, [stands(2, [4])]) is none
+  expect concludes(move, remarks, [stands(2, [4]), tenor_among([7, 8])]) == stands(1, [1])
+  expect concludes(move, remarks, [stands(2, [4]), tenor_among([0])])
+    == stands(1, [0, 2, 3, 5, 6, 7, 8])
+}
+
+test "a remark that can't be true gives the tenor away, and one that can't be false clears them" {
+  remarks = [remark(0, 1, :below, 2), denial(3, 1, :below, 2)]
+  known = [stands(1, [0, 1]), tenor_among([0, 3, 5])]
+  expect concludes(:clash([0]), remarks, known) == tenor_among([0])
+  expect concludes(:vouch([1]), remarks, known) == tenor_among([0, 5])
+  expect concludes(:vouch([0]), remarks, known) is none
+  expect concludes(:clash([1]), remarks, known) is none
+}
+
+test "two singers can't both be directly behind a third" {
+  remarks = [remark(0, 2, :behind, 4), remark(1, 3, :behind, 4), remark(1, 3, :beside, 4)]
+  expect concludes(:clash([0, 1]), remarks, []) == tenor_among([0, 1])
+  expect concludes(:clash([1, 2]), remarks, []) == tenor_among([1])
+  expect concludes(:clash([0, 2]), remarks, []) is none
+}
+
+test "a kind lists only its own moves" (remarks: [Remark; 6]) {
+  for kind in Kind.all { expect kind.moves(remarks).all(move => move.kind() == kind) }
+}
