@@ -22,6 +22,13 @@ pub fn Fact.opposite(self) -> Fact {
   }
 }
 
+// Returns how many spots or suspects the fact leaves. If it leaves none, it's a contradiction.
+pub fn Fact.choices(self) -> Int {
+  match self {
+    :stands(_, set) | :tenor_among(set) => set.size()
+  }
+}
+
 // Each singer's remaining spots, and who might still be the tenor.
 pub data Options { spots: [Nine; 9] = [nine.everything; 9], suspects: Nine = nine.everything }
 

@@ -13,3 +13,16 @@ pub fn denial(speaker: Singer, subject: Singer, relation: Relation, object: Sing
 
 pub fn stands(singer: Singer, spots: [Spot]) -> Fact { :stands(singer, nine.of(spots)) }
 pub fn tenor_among(singers: [Singer]) -> Fact { :tenor_among(nine.of(singers)) }
+
+// A case that was made by hand. Singer n stands at spot n, and singer 8 is the tenor.
+pub const plain_remarks: List<Remark> = [
+  remark(0, 0, :behind, 3),
+  remark(1, 3, :behind, 6),
+  remark(2, 0, :just_left, 1),
+  remark(3, 1, :just_left, 2),
+  remark(4, 4, :beside, 3),
+  remark(5, 5, :behind, 8),
+  remark(6, 6, :below, 4),
+  remark(7, 7, :beside, 8),
+  remark(8, 8, :below, 7),
+]
