@@ -4,7 +4,7 @@ import ./facts { Fact }
 import ./knowledge { Knowledge }
 import ./nine { Nine }
 
-pub type Grade = easy
+pub type Grade = easy | medium
 
 // From the simplest to the hardest.
 pub table Kind | grade: Grade | title: Str {
@@ -12,6 +12,10 @@ pub table Kind | grade: Grade | title: Str {
   direct       | :easy        | "direct reading"
   testing      | :easy        | "testing a remark"
   clash        | :easy        | "clash"
+  agreement    | :medium      | "agreement"
+  combination  | :medium      | "combination"
+  crowding     | :medium      | "crowding"
+  triple_clash | :medium      | "triple clash"
 }
 
 // A position in a case's list of remarks.
@@ -24,20 +28,25 @@ pub type Move =
   | follow(List<RemarkId>, Singer)  // Remarks known to be true or false limit the singer's spots.
   | clash(List<RemarkId>)           // They can't all be true, so one of the speakers is the tenor.
   | vouch(List<RemarkId>)           // They wouldn't fit if the first one's speaker were the tenor.
+  | crowd(Nine, Singer)             // A group fills all its spots, so this singer stands elsewhere.
 
 pub fn Move.kind(self) -> Kind {
   match self {
     :last_spot(_) | :last_singer(_, _) => :elimination
-    :follow(_, _) => :direct
-    :clash([_]) | :vouch(_) => :testing
-    :clash(_) => :clash
+    :follow([_], _) => :direct
+    :clash([_]) | :vouch([_]) => :testing
+    :clash([_, _]) => :clash
+    :vouch(_) => :agreement
+    :follow(_, _) => :combination
+    :crowd(_, _) => :crowding
+    :clash(_) => :triple_clash
   }
 }
 
 // Returns the remarks that the move uses, in order.
 pub fn Move.remarks(self) -> List<RemarkId> {
   match self {
-    :last_spot(_) | :last_singer(_, _) => []
+    :last_spot(_) | :last_singer(_, _) | :crowd(_, _) => []
     :follow(ids, _) | :clash(ids) | :vouch(ids) => ids.sorted()
   }
 }
@@ -76,6 +85,12 @@ pub fn Move.conclusion(self, remarks: [Remark], known: Knowledge) -> Fact? {
       if_tenor = ids.map(id => remarks[id].meaning(remarks[id].speaker != suspect))
       if known.has_room_for(if_tenor) { none } else { fact }
     }
+    :crowd(group, singer) => {
+      var filled = nine.nothing
+      for member in copy group { filled = filled.union(known.spots(member)) }
+      is_crowded_out = filled.size() <= group.size() and not group.has(singer)
+      if is_crowded_out { limit_spots(known, singer, filled.complement()) } else { none }
+    }
   }
 }
 
@@ -105,6 +120,19 @@ pub fn Kind.moves(self, remarks: [Remark]) -> List<Move> {
       moves.push(:vouch([id]))
     }
     :clash => for (a, b) in linked_pairs(remarks) { moves.push(:clash([a, b])) }
+    :agreement => for (a, b) in linked_pairs(remarks) {
+      moves.push(:vouch([a, b]))
+      moves.push(:vouch([b, a]))
+    }
+    :combination => for (a, b) in linked_pairs(remarks) {
+      for singer in remarks[a].statement.singers().union(remarks[b].statement.singers()) {
+        moves.push(:follow([a, b], singer))
+      }
+    }
+    :crowding => for group in small_groups() {
+      for singer in group.complement() { moves.push(:crowd(group, singer)) }
+    }
+    :triple_clash => for ids in linked_triples(remarks) { moves.push(:clash(ids)) }
   }
 
   moves
@@ -124,4 +152,32 @@ fn linked_pairs(remarks: [Remark]) -> List<(RemarkId, RemarkId)> {
   }
 
   pairs
+}
+
+// Returns each three remarks that links hold together.
+fn linked_triples(remarks: [Remark]) -> List<List<RemarkId>> {
+  var triples = List<List<RemarkId>>()
+  for a in 0..remarks.size {
+    for b in a + 1..remarks.size {
+      for c in b + 1..remarks.size {
+        links = [(a, b), (a, c), (b, c)].count(((x, y)) => are_linked(remarks[x], remarks[y]))
+        if links >= 2 { triples.push([a, b, c]) }
+      }
+    }
+  }
+
+  triples
+}
+
+// Returns each pair of singers, and then each three.
+fn small_groups() -> List<Nine> {
+  var groups = List<Nine>()
+  for a in 0..9 {
+    for b in 0..a {
+      groups.push(nine.of([a, b]))
+      for c in 0..b { groups.push(nine.of([a, b, c])) }
+    }
+  }
+
+  groups.sorted_by(group => group.size())
 }

@@ -46,6 +46,38 @@ test "two singers can't both be directly behind a third" {
   expect concludes(:clash([0, 2]), remarks, []) is none
 }
 
+test "a singer whom another backs up is an alto, since two can't lie" {
+  remarks = [remark(0, 2, :beside, 3), remark(1, 2, :just_left, 3)]
+  expect concludes(:vouch([0, 1]), remarks, []) == :tenor_among(nine.only(0).complement())
+  expect concludes(:vouch([1, 0]), remarks, []) is none
+}
+
+test "a singer whose remarks can't both be false is an alto" {
+  remarks = [denial(0, 2, :beside, 3), denial(0, 2, :behind, 3)]
+  expect concludes(:vouch([0, 1]), remarks, [tenor_among([0, 4])]) == tenor_among([4])
+}
+
+test "two remarks together say more than either does alone" {
+  remarks = [remark(0, 2, :beside, 3), remark(1, 2, :beside, 4)]
+  known = [tenor_among([8])]
+  expect concludes(:follow([0], 2), remarks, known) is none
+  expect concludes(:follow([0, 1], 2), remarks, known) == stands(2, [1, 4, 7])
+}
+
+test "two singers with two spots between them crowd the others out" {
+  known = [stands(0, [3, 5]), stands(1, [3, 5]), stands(2, [3, 4, 5])]
+  expect concludes(:crowd(nine.of([0, 1]), 2), [], known) == stands(2, [4])
+  expect concludes(:crowd(nine.of([0, 2]), 3), [], known) is none
+  expect concludes(:crowd(nine.of([0, 1, 2]), 2), [], known) is none
+}
+
+test "three remarks can clash when no two of them do" {
+  remarks = [remark(0, 3, :below, 4), remark(1, 4, :below, 5), remark(2, 5, :beside, 3)]
+  expect Kind.clash.moves(remarks).all(move => concludes(move, remarks, []) is none)
+  expect Kind.triple_clash.moves(remarks) == [:clash([0, 1, 2])]
+  expect concludes(:clash([0, 1, 2]), remarks, []) == tenor_among([0, 1, 2])
+}
+
 test "a kind lists only its own moves" (remarks: [Remark; 6]) {
   for kind in Kind.all { expect kind.moves(remarks).all(move => move.kind() == kind) }
 }
