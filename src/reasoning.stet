@@ -4,7 +4,7 @@ import ./facts { Fact }
 import ./knowledge { Knowledge }
 import ./nine { Nine }
 
-pub type Grade = easy | medium
+pub type Grade = easy | medium | hard
 
 // From the simplest to the hardest.
 pub table Kind | grade: Grade | title: Str {
@@ -16,6 +16,7 @@ pub table Kind | grade: Grade | title: Str {
   combination  | :medium      | "combination"
   crowding     | :medium      | "crowding"
   triple_clash | :medium      | "triple clash"
+  supposition  | :hard        | "supposition"
 }
 
 // A position in a case's list of remarks.
@@ -29,6 +30,10 @@ pub type Move =
   | clash(List<RemarkId>)           // They can't all be true, so one of the speakers is the tenor.
   | vouch(List<RemarkId>)           // They wouldn't fit if the first one's speaker were the tenor.
   | crowd(Nine, Singer)             // A group fills all its spots, so this singer stands elsewhere.
+  | suppose(Fact, List<Move>)       // If this were so, these moves would end in a contradiction.
+
+// A move and what it showed. `tenor` is who was known to be lying when it was made.
+pub data Step { move: Move, fact: Fact, tenor: Singer? }
 
 pub fn Move.kind(self) -> Kind {
   match self {
@@ -40,6 +45,7 @@ pub fn Move.kind(self) -> Kind {
     :follow(_, _) => :combination
     :crowd(_, _) => :crowding
     :clash(_) => :triple_clash
+    :suppose(_, _) => :supposition
   }
 }
 
@@ -48,6 +54,7 @@ pub fn Move.remarks(self) -> List<RemarkId> {
   match self {
     :last_spot(_) | :last_singer(_, _) | :crowd(_, _) => []
     :follow(ids, _) | :clash(ids) | :vouch(ids) => ids.sorted()
+    :suppose(_, moves) => Set.of(moves.flat_map(move => move.remarks())).keys().sorted()
   }
 }
 
@@ -91,7 +98,35 @@ pub fn Move.conclusion(self, remarks: [Remark], known: Knowledge) -> Fact? {
       is_crowded_out = filled.size() <= group.size() and not group.has(singer)
       if is_crowded_out { limit_spots(known, singer, filled.complement()) } else { none }
     }
+    :suppose(guess, moves) => {
+      _ = try refutation(remarks, known, guess, moves)
+      match guess.opposite() {
+        :stands(singer, spots) => limit_spots(known, singer, spots)
+        :tenor_among(singers) => limit_suspects(known, singers)
+      }
+    }
   }
+}
+
+// Makes the moves in order, passing over any that show nothing.
+pub fn replay(remarks: [Remark], moves: [Move], edit known: Knowledge) -> List<Step> {
+  var steps = List<Step>()
+  for move in moves {
+    fact = move.conclusion(remarks, known) else continue
+    steps.push(Step { move, fact, tenor: known.tenor() })
+    known.learn(fact)
+  }
+
+  steps
+}
+
+// Returns the steps that follow from the guess, if they end in a contradiction.
+pub fn refutation(remarks: [Remark], known: Knowledge, guess: Fact, moves: [Move]) -> List<Step>? {
+  var supposed = known
+  supposed.learn(guess)
+  steps = replay(remarks, moves, edit supposed)
+  end = try steps.find_where(step => step.fact.choices() == 0)
+  copy steps[..end + 1]
 }
 
 fn limit_spots(known: Knowledge, singer: Singer, spots: Nine) -> Fact? {
@@ -133,6 +168,7 @@ pub fn Kind.moves(self, remarks: [Remark]) -> List<Move> {
       for singer in group.complement() { moves.push(:crowd(group, singer)) }
     }
     :triple_clash => for ids in linked_triples(remarks) { moves.push(:clash(ids)) }
+    :supposition => {}  // There are too many to list, so the solver searches for them.
   }
 
   moves

@@ -78,6 +78,16 @@ test "three remarks can clash when no two of them do" {
   expect concludes(:clash([0, 1, 2]), remarks, []) == tenor_among([0, 1, 2])
 }
 
+test "a supposition is ruled out only if its moves reach a contradiction" {
+  remarks = [remark(0, 2, :behind, 3), remark(1, 3, :behind, 4)]
+  known = [tenor_among([8]), stands(2, [0, 3])]
+  moves = [Move.follow([0], 3), :follow([1], 4)]
+  expect concludes(:suppose(stands(2, [3]), moves), remarks, known) == stands(2, [0])
+  expect concludes(:suppose(stands(2, [0]), moves), remarks, known) is none
+  expect concludes(:suppose(stands(2, [3]), [moves[0]]), remarks, known) is none
+  expect Move.suppose(stands(2, [3]), [moves[1], moves[0], moves[1]]).remarks() == [0, 1]
+}
+
 test "a kind lists only its own moves" (remarks: [Remark; 6]) {
   for kind in Kind.all { expect kind.moves(remarks).all(move => move.kind() == kind) }
 }

@@ -1,16 +1,21 @@
 // Works through a case as a person would, always with the simplest reasoning that gets anywhere.
 // It's given the remarks and nothing else.
-import ./choir { Remark, Singer }
+import ./choir { Remark }
 import ./facts { Fact }
 import ./knowledge { Knowledge }
-import ./reasoning { Grade, Kind, Move }
+import ./nine
+import ./reasoning { Grade, Kind, Move, Step, refutation, replay }
 
-// A move and what it showed. `tenor` is who was known to be lying when it was made.
-pub data Step { move: Move, fact: Fact, tenor: Singer? }
+// A supposition has to fail within this many steps, so that a person can follow it.
+const longest_trail = 4
+
+// How far the solver follows a supposition. Most of these steps turn out not to be needed.
+const look_ahead = 12
 
 pub data Deduction {
   step: Step,
   earlier: List<Size>,  // the positions of the deductions that it builds on
+  trail: List<Step>,    // how its supposition fails, if it makes one
 }
 
 // Returns moves that place every singer and find the tenor, or none if the reasoning that this
@@ -20,7 +25,9 @@ pub fn solve(remarks: [Remark], limit: Grade) -> List<Move>? {
   repertoire = kinds.map(kind => kind.moves(remarks))
   var known = Knowledge.new(), moves = List<Move>()
   while not known.is_complete() {
-    (move, fact) = try simplest_move(remarks, repertoire, known)
+    var next = simplest_move(remarks, repertoire, known)
+    if next is none and kinds.has(:supposition) { next = shortest_supposition(remarks, known) }
+    (move, fact) = try next
     known.learn(fact)
     moves.push(move)
   }
@@ -39,16 +46,45 @@ fn simplest_move(remarks: [Remark], repertoire: [List<Move>], known: Knowledge) 
   none
 }
 
-// Makes the moves in order, passing over any that show nothing.
-fn replay(remarks: [Remark], moves: [Move], edit known: Knowledge) -> List<Step> {
-  var steps = List<Step>()
-  for move in moves {
-    fact = move.conclusion(remarks, known) else continue
-    steps.push(Step { move, fact, tenor: known.tenor() })
-    known.learn(fact)
+// Tries each suspect as the tenor, and each singer who has two spots left in one of them.
+fn shortest_supposition(remarks: [Remark], known: Knowledge) -> (Move, Fact)? {
+  var guesses = List<Fact>()
+  if known.tenor() is none {
+    for suspect in known.suspects() { guesses.push(:tenor_among(nine.only(suspect))) }
   }
 
-  steps
+  for singer in 0..9 {
+    if known.spots(singer).size() != 2 { continue }
+    for spot in known.spots(singer) { guesses.push(:stands(singer, nine.only(spot))) }
+  }
+
+  repertoire = [Kind.elimination, :direct, :testing].map(kind => kind.moves(remarks))
+  refuted = guesses.filter_map(guess => (guess, try refute(remarks, repertoire, known, guess)))
+  (guess, trail) = try refuted.min_by(((_, moves)) => moves.size)
+  move = Move.suppose(guess, trail)
+  (move, try move.conclusion(remarks, known))
+}
+
+// Returns a short trail of moves that leads from the guess to a contradiction.
+fn refute(
+  remarks: [Remark],
+  repertoire: [List<Move>],
+  known: Knowledge,
+  guess: Fact,
+) -> List<Move>? {
+  var supposed = known, moves = List<Move>()
+  supposed.learn(guess)
+  for _ in 0..look_ahead {
+    (move, fact) = try simplest_move(remarks, repertoire, supposed)
+    supposed.learn(fact)
+    moves.push(move)
+    if fact.choices() == 0 {
+      trail = pared_down(moves, fewer => refutation(remarks, known, guess, fewer) is not none)
+      return if trail.size <= longest_trail { trail } else { none }
+    }
+  }
+
+  none
 }
 
 // Drops each item in turn, and leaves it out if the rest are still enough.
@@ -78,7 +114,14 @@ pub fn explain(remarks: [Remark], moves: [Move]) -> List<Deduction> {
       step.move.conclusion(remarks, Knowledge.new(facts_at(deductions, cited))) == step.fact
     })
 
-    deductions.push(Deduction { step, earlier })
+    // The trail is worked out from what's cited alone, so that the reader can check each line.
+    var trail = List<Step>()
+    if step.move is :suppose(guess, links) {
+      trail = refutation(remarks, Knowledge.new(facts_at(deductions, earlier)), guess, links)
+        else panic("the cited deductions were found to be enough")
+    }
+
+    deductions.push(Deduction { step, earlier, trail })
   }
 
   deductions
