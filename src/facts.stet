@@ -13,6 +13,15 @@ pub spec fn holds(fact: Fact, lineup: Lineup) -> Bool {
   }
 }
 
+pub fn Fact.is_true_of(self, lineup: Lineup) -> Bool {
+  claim result == holds(self, lineup)
+
+  match self {
+    :stands(singer, spots) => spots.has(lineup.spots[singer])
+    :tenor_among(singers) => singers.has(lineup.tenor)
+  }
+}
+
 pub fn Fact.opposite(self) -> Fact {
   claim every lineup: Lineup { holds(result, lineup) != holds(self, lineup) }
 

@@ -4,7 +4,7 @@ import ./choir { Remark }
 import ./facts { Fact }
 import ./knowledge { Knowledge }
 import ./nine
-import ./reasoning { Grade, Kind, Move, Step, refutation, replay }
+import ./reasoning { Grade, Kind, Move, RemarkId, Step, refutation, replay }
 
 // A supposition has to fail within this many steps, so that a person can follow it.
 const longest_trail = 4
@@ -14,12 +14,13 @@ const look_ahead = 12
 
 pub data Deduction {
   step: Step,
-  earlier: List<Size>,  // the positions of the deductions that it builds on
-  trail: List<Step>,    // how its supposition fails, if it makes one
+  remarks: List<RemarkId>,  // the remarks that it uses
+  earlier: List<Size>,      // the positions of the deductions that it builds on
+  trail: List<Step>,        // how its supposition fails, if it makes one
 }
 
 // Returns moves that place every singer and find the tenor, or none if the reasoning that this
-// grade allows isn't enough.
+// grade allows isn't enough, or runs into a contradiction.
 pub fn solve(remarks: [Remark], limit: Grade) -> List<Move>? {
   kinds = Kind.all.filter(kind => Int(kind.grade) <= Int(limit))
   repertoire = kinds.map(kind => kind.moves(remarks))
@@ -28,6 +29,7 @@ pub fn solve(remarks: [Remark], limit: Grade) -> List<Move>? {
     var next = simplest_move(remarks, repertoire, known)
     if next is none and kinds.has(:supposition) { next = shortest_supposition(remarks, known) }
     (move, fact) = try next
+    if fact.choices() == 0 { return none }
     known.learn(fact)
     moves.push(move)
   }
@@ -121,7 +123,7 @@ pub fn explain(remarks: [Remark], moves: [Move]) -> List<Deduction> {
         else panic("the cited deductions were found to be enough")
     }
 
-    deductions.push(Deduction { step, earlier, trail })
+    deductions.push(Deduction { step, remarks: step.move.remarks(), earlier, trail })
   }
 
   deductions

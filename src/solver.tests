@@ -17,8 +17,8 @@ test "a clash starts the case off, and the deductions reach the whole answer" {
 
 test "the model finds no way around any deduction, given only what it cites" {
   deductions = plain_deductions()
-  for Deduction { step, earlier, .. } in deductions {
-    cited = step.move.remarks().map(id => plain_remarks[id])
+  for Deduction { step, remarks, earlier, .. } in deductions {
+    cited = remarks.map(id => plain_remarks[id])
     expect model.lineups(cited, facts_at(deductions, earlier) + [step.fact.opposite()], 1) == []
   }
 }

@@ -1,0 +1,111 @@
+// A finished case. Only `Case.solved` makes one, and it has the checker go over the solver's work.
+import ./checker { forces, is_forced }
+import ./choir { Lineup, Remark, fits }
+import ./facts { Fact, holds }
+import ./knowledge { Knowledge }
+import ./nine
+import ./reasoning { Grade, Kind }
+import ./solver { Deduction }
+
+pub type Case {
+  pub readonly remarks: List<Remark>,
+  pub readonly deductions: List<Deduction>,  // the hints, in order
+  // Only claims can read this. The running program doesn't keep the answer.
+  pub readonly answer: ProofOnly<Lineup>,
+}
+  // Exactly one arrangement and one tenor fit the remarks.
+  claim fits(@answer, @remarks)
+  claim every lineup: Lineup {
+    if fits(lineup, @remarks) { lineup == @answer }
+  }
+  // What each hint names is enough to force its conclusion.
+  claim every at in 0..@deductions.size { is_justified(@remarks, @deductions, at) }
+  // No hint leads the player away from the answer.
+  claim every deduction in @deductions { holds(deduction.step.fact, @answer) }
+
+// The deduction cites only real remarks and earlier deductions, and they force its conclusion.
+spec fn is_justified(remarks: [Remark], deductions: [Deduction], at: Int) -> Bool {
+  require 0 <= at < deductions.size
+
+  deduction = deductions[at]
+  (every id in deduction.remarks { id < remarks.size })
+    and (every earlier in deduction.earlier { earlier < at })
+    and forces(
+      deduction.remarks.map(id => remarks[id]),
+      deduction.earlier.map(earlier => deductions[earlier].step.fact),
+      deduction.step.fact,
+    )
+}
+
+// Returns the case that these remarks make, if the reasoning that this grade allows can finish it.
+pub fn Case.solved(remarks: [Remark], limit: Grade) -> Case? {
+  deductions = solver.explain(remarks, try solver.solve(remarks, limit))
+  answer = lineup_reached(deductions)
+
+  // The solver can reach the end of remarks that contradict each other without noticing.
+  if not answer.is_solution(remarks) { return none }
+
+  if not is_only_answer(remarks, answer) { panic("the solver overlooked a second answer") }
+  for at, deduction in deductions {
+    if not checks_out(remarks, deductions, at) { panic("a hint doesn't follow from what it cites") }
+    if not deduction.step.fact.is_true_of(answer) { panic("a hint contradicts the answer") }
+  }
+
+  Case { remarks, deductions, answer: proof_only(answer) }
+}
+
+fn lineup_reached(deductions: [Deduction]) -> Lineup {
+  known = Knowledge.new(deductions.map(deduction => deduction.step.fact))
+  tenor = known.tenor() else panic("the deductions find the tenor")
+  var lineup = Lineup { spots: [0; 9], tenor }
+  for singer in 0..9 {
+    lineup.spots[singer] = known.place_of(singer) else panic("the deductions place everyone")
+  }
+
+  lineup
+}
+
+fn is_only_answer(remarks: [Remark], answer: Lineup) -> Bool {
+  claim if result {
+    every lineup: Lineup {
+      if fits(lineup, remarks) { lineup == answer }
+    }
+  }
+
+  for singer in 0..9 {
+    invariant every lineup: Lineup {
+      if fits(lineup, remarks) {
+        every done in 0..singer { lineup.spots[done] == answer.spots[done] }
+      }
+    }
+
+    if not is_forced(remarks, [], :stands(singer, nine.only(answer.spots[singer]))) { return false }
+  }
+
+  is_forced(remarks, [], :tenor_among(nine.only(answer.tenor)))
+}
+
+fn checks_out(remarks: [Remark], deductions: [Deduction], at: Size) -> Bool {
+  require at < deductions.size
+  claim if result { is_justified(remarks, deductions, at) }
+
+  deduction = deductions[at]
+  deduction.remarks.all(id => id < remarks.size)
+    and deduction.earlier.all(earlier => earlier < at)
+    and is_forced(
+      deduction.remarks.map(id => remarks[id]),
+      deduction.earlier.map(earlier => deductions[earlier].step.fact),
+      deduction.step.fact,
+    )
+}
+
+// Returns the kinds of reasoning that the case takes, from the simplest to the hardest.
+pub fn Case.kinds(self) -> List<Kind> {
+  Kind.all.filter(kind => @deductions.any(deduction => deduction.step.move.kind() == kind))
+}
+
+// A case has the grade of its hardest kind of reasoning.
+pub fn Case.grade(self) -> Grade {
+  hardest = @kinds().last() else panic("a case takes at least one deduction")
+  hardest.grade
+}
