@@ -1,0 +1,94 @@
+// Makes fresh cases. It draws a lineup and remarks at random until they make a case of the right
+// grade.
+import random { Rng }
+import ./casebook { Case }
+import ./choir { Lineup, Relation, Remark, Singer, Statement }
+import ./reasoning { Grade }
+import ./solver
+
+// Everyone makes the same number, so that being talkative gives nobody away.
+pub const remarks_each = 2
+
+// How often a remark is about its own speaker.
+const chance_of_first_person = 0.55
+
+// What a remark can say, and how often. The tenor draws from the same table, so the wording of a
+// remark gives nobody away either.
+table Form   | relation: Relation | is_denial: Bool | weight: F64 {
+  beside     | :beside            | false           | 7.0
+  just_left  | :just_left         | false           | 3.0
+  behind     | :behind            | false           | 5.0
+  below      | :below             | false           | 4.0
+  not_beside | :beside            | true            | 1.0
+  not_behind | :behind            | true            | 0.5
+  not_below  | :below             | true            | 0.5
+}
+
+// The same grade and number always make the same case.
+pub fn generate(grade: Grade, number: Int) -> Case {
+  var rng = random.stream(number, Int(grade))
+  loop {
+    remarks = draw_remarks(edit rng, draw_lineup(edit rng))
+    if is_too_easy(remarks, grade) { continue }
+    if Case.solved(remarks, grade) is some(found) { return found }
+  }
+}
+
+fn is_too_easy(remarks: [Remark], grade: Grade) -> Bool {
+  easier = Grade.all.get(Int(grade) - 1) else return false
+  solver.solve(remarks, easier) is not none
+}
+
+fn draw_lineup(edit rng: Rng) -> Lineup {
+  var lineup = Lineup { spots: [0, 1, 2, 3, 4, 5, 6, 7, 8], tenor: rng.below(9) }
+  rng.shuffle(edit lineup.spots)
+  lineup
+}
+
+// Returns each singer's remarks in turn.
+fn draw_remarks(edit rng: Rng, lineup: Lineup) -> List<Remark> {
+  var remarks = List<Remark>()
+  for speaker in 0..9 {
+    for _ in 0..remarks_each {
+      remarks.push(draw_remark(edit rng, lineup, speaker, remarks))
+    }
+  }
+
+  remarks
+}
+
+fn draw_remark(edit rng: Rng, lineup: Lineup, speaker: Singer, earlier: [Remark]) -> Remark {
+  loop {
+    choice = rng.weighted(Form.all.map(form => form.weight)) else panic("the weights are positive")
+    form = Form.all[choice]
+    is_first_person = rng.chance(chance_of_first_person)
+
+    var suitable = List<Remark>()
+    for subject in 0..9 {
+      for object in 0..9 {
+        statement = Statement {
+          subject,
+          relation: form.relation,
+          object,
+          is_denial: form.is_denial,
+        }
+
+        remark = Remark { speaker, statement }
+        if subject != object
+            and statement.singers().has(speaker) == is_first_person
+            and lineup.explains(remark)
+            and not earlier.any(other => is_repetition(other, remark)) {
+          suitable.push(remark)
+        }
+      }
+    }
+
+    if rng.choice(suitable) is some(remark) { return remark }
+  }
+}
+
+// Nobody talks about the same two singers twice, or just echoes or contradicts another's words.
+fn is_repetition(a: Remark, b: Remark) -> Bool {
+  a.statement.singers() == b.statement.singers()
+    and (a.speaker == b.speaker or a.statement.relation == b.statement.relation)
+}

@@ -1,0 +1,66 @@
+import ./checker
+import ./knowledge { Knowledge }
+import ./model
+import ./reasoning { Kind }
+import ./solver { Deduction, facts_at }
+
+// Making a case is the slow part, so each one is tried against all of these.
+fn expect_fair(grade: Grade, number: Int) {
+  made = generate(grade, number)
+  expect_one_answer(made)
+  expect_hints_forced(made)
+  expect_grade(made, grade)
+}
+
+fn expect_one_answer(made: Case) {
+  answers = model.lineups(made.remarks, [], 2)
+  expect answers.size == 1
+  for id, Remark { speaker, statement } in made.remarks {
+    expect speaker == id / 2 and statement.subject != statement.object
+    expect model.is_true(statement, answers[0].spots.map(spot => Int(spot)))
+      == (speaker != answers[0].tenor)
+  }
+
+  expect made.remarks.size == 18
+  reached = Knowledge.new(made.deductions.map(deduction => deduction.step.fact))
+  expect reached.tenor() == answers[0].tenor
+  for singer, spot in answers[0].spots { expect reached.place_of(singer) == spot }
+}
+
+fn expect_hints_forced(made: Case) {
+  for Deduction { step, remarks, earlier, trail } in made.deductions {
+    var known = facts_at(made.deductions, earlier)
+    cited = remarks.map(id => made.remarks[id])
+    expect model.lineups(cited, known + [step.fact.opposite()], 1) == []
+
+    // Each line of a supposition follows too, and the last is a contradiction.
+    :suppose(guess, _) = step.move else continue
+    known.push(guess)
+    for link in trail {
+      expect checker.is_forced(link.move.remarks().map(id => made.remarks[id]), known, link.fact)
+      known.push(link.fact)
+    }
+
+    expect 1 <= trail.size <= 4 and trail[trail.size - 1].fact.choices() == 0
+  }
+}
+
+// This makes every easier move that it can, in a different order from the solver's.
+fn expect_grade(made: Case, grade: Grade) {
+  expect made.grade() == grade
+  easier = Kind.all.filter(kind => Int(kind.grade) < Int(grade))
+  moves = easier.flat_map(kind => kind.moves(made.remarks)).reversed()
+  var known = Knowledge.new()
+  while not reasoning.replay(made.remarks, moves, edit known).is_empty() {}
+  expect not known.is_complete()
+}
+
+test "a case has one answer, forced hints and the right grade" {
+  set_time_limit(5m)
+  expect_fair(each(Grade.all), each(0..10))
+}
+
+test "a number always makes the same case, and another number makes another" {
+  expect generate(:easy, 7).remarks == generate(:easy, 7).remarks
+  expect generate(:easy, 7).remarks != generate(:easy, 8).remarks
+}
