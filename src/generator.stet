@@ -7,7 +7,7 @@ import ./reasoning { Grade }
 import ./solver
 
 // Everyone makes the same number, so that being talkative gives nobody away.
-pub const remarks_each = 2
+const remarks_each = 2
 
 // How often a remark is about its own speaker.
 const chance_of_first_person = 0.55
