@@ -14,6 +14,7 @@ pub table Kind | grade: Grade | title: Str {
   clash        | :easy        | "clash"
   agreement    | :medium      | "agreement"
   combination  | :medium      | "combination"
+  blocking     | :medium      | "blocking"
   crowding     | :medium      | "crowding"
   triple_clash | :medium      | "triple clash"
   supposition  | :hard        | "supposition"
@@ -24,13 +25,14 @@ pub type RemarkId = Size
 
 // One piece of reasoning.
 pub type Move =
-  | last_spot(Singer)               // The singer has nowhere else to go.
-  | last_singer(Singer, Spot)       // Nobody else can stand there.
+  | last_spot(Singer)  // The singer has nowhere else to go.
+  | last_singer(Singer, Spot)  // Nobody else can stand there.
   | follow(List<RemarkId>, Singer)  // Remarks known to be true or false limit the singer's spots.
-  | clash(List<RemarkId>)           // They can't all be true, so one of the speakers is the tenor.
-  | vouch(List<RemarkId>)           // They wouldn't fit if the first one's speaker were the tenor.
-  | crowd(Nine, Singer)             // A group fills all its spots, so this singer stands elsewhere.
-  | suppose(Fact, List<Move>)       // If this were so, these moves would end in a contradiction.
+  | clash(List<RemarkId>)  // They can't all be true, so one of the speakers is the tenor.
+  | vouch(List<RemarkId>)  // They wouldn't fit if the first one's speaker were the tenor.
+  | block(RemarkId, Singer)  // The two in a remark need some spots that this singer could use.
+  | crowd(Nine, Singer)  // A group fills all its spots, so this singer stands elsewhere.
+  | suppose(Fact, List<Move>)  // If this were so, these moves would end in a contradiction.
 
 // A move and what it showed. `tenor` is who was known to be lying when it was made.
 pub data Step { move: Move, fact: Fact, tenor: Singer? }
@@ -43,6 +45,7 @@ pub fn Move.kind(self) -> Kind {
     :clash([_, _]) => :clash
     :vouch(_) => :agreement
     :follow(_, _) => :combination
+    :block(_, _) => :blocking
     :crowd(_, _) => :crowding
     :clash(_) => :triple_clash
     :suppose(_, _) => :supposition
@@ -53,6 +56,7 @@ pub fn Move.kind(self) -> Kind {
 pub fn Move.remarks(self) -> List<RemarkId> {
   match self {
     :last_spot(_) | :last_singer(_, _) | :crowd(_, _) => []
+    :block(id, _) => [id]
     :follow(ids, _) | :clash(ids) | :vouch(ids) => ids.sorted()
     :suppose(_, moves) => Set.of(moves.flat_map(move => move.remarks())).keys().sorted()
   }
@@ -91,6 +95,10 @@ pub fn Move.conclusion(self, remarks: [Remark], known: Knowledge) -> Fact? {
       fact = try limit_suspects(known, nine.only(suspect).complement())
       if_tenor = ids.map(id => remarks[id].meaning(remarks[id].speaker != suspect))
       if known.has_room_for(if_tenor) { none } else { fact }
+    }
+    :block(id, singer) => {
+      statement = remarks[id].meaning(try known.is_truthful(remarks[id].speaker))
+      limit_spots(known, singer, known.spots_if(singer, [statement]))
     }
     :crowd(group, singer) => {
       var filled = nine.nothing
@@ -163,6 +171,9 @@ pub fn Kind.moves(self, remarks: [Remark]) -> List<Move> {
       for singer in remarks[a].statement.singers().union(remarks[b].statement.singers()) {
         moves.push(:follow([a, b], singer))
       }
+    }
+    :blocking => for id, remark in remarks {
+      for singer in remark.statement.singers().complement() { moves.push(:block(id, singer)) }
     }
     :crowding => for group in small_groups() {
       for singer in group.complement() { moves.push(:crowd(group, singer)) }

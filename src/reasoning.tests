@@ -64,6 +64,13 @@ test "two remarks together say more than either does alone" {
   expect concludes(:follow([0, 1], 2), remarks, known) == stands(2, [1, 4, 7])
 }
 
+test "two singers who are side by side in a row block its center" {
+  remarks = [remark(0, 2, :beside, 3)]
+  known = [stands(2, [3, 4, 5]), stands(4, [3, 4]), tenor_among([8])]
+  expect concludes(:block(0, 4), remarks, known) == stands(4, [3])
+  expect concludes(:block(0, 4), remarks, known[..2]) is none
+}
+
 test "two singers with two spots between them crowd the others out" {
   known = [stands(0, [3, 5]), stands(1, [3, 5]), stands(2, [3, 4, 5])]
   expect concludes(:crowd(nine.of([0, 1]), 2), [], known) == stands(2, [4])

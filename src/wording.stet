@@ -97,6 +97,9 @@ fn grounds(remarks: [Remark], step: Step) -> Text {
     }
     :vouch([id]) => "{remark_label(remarks, id)} can't be false"
     :vouch(ids) => "{label_series(remarks, ids)} can't both be false"
+    :block(id, singer) => {
+      "{name(singer)} has to leave room for {name_series(remarks[id].statement.singers(), "and")}"
+    }
     :crowd(group, _) => "{name_series(group, "and")} have only {group.size()} spots between them"
     :suppose(_, _) => "That is impossible"
   }
@@ -104,6 +107,12 @@ fn grounds(remarks: [Remark], step: Step) -> Text {
 
 fn truth_clause(remarks: [Remark], id: RemarkId, tenor: Singer?) -> Text {
   "{remark_label(remarks, id)} is {remarks[id].speaker != tenor}"
+}
+
+// Says whether the remark is true, and what it then tells you.
+fn reading(remarks: [Remark], id: RemarkId, tenor: Singer?) -> Text {
+  meaning = remarks[id].meaning(remarks[id].speaker != tenor)
+  "{truth_clause(remarks, id, tenor)}: {sentence(meaning, none)}"
 }
 
 fn label_series(remarks: [Remark], ids: [RemarkId]) -> Text {
@@ -114,10 +123,8 @@ fn label_series(remarks: [Remark], ids: [RemarkId]) -> Text {
 fn argument(remarks: [Remark], deduction: Deduction) -> List<Text> {
   step = deduction.step
   match step.move {
-    :follow(ids, _) => ids.map(id => {
-      meaning = remarks[id].meaning(remarks[id].speaker != step.tenor)
-      "{truth_clause(remarks, id, step.tenor)}: {sentence(meaning, none)}"
-    })
+    :follow(ids, _) => ids.map(id => reading(remarks, id, step.tenor))
+    :block(id, _) => [reading(remarks, id, step.tenor), "{grounds(remarks, step)}."]
     :vouch([doubted, support]) if remarks[doubted].speaker != remarks[support].speaker => {
       (first, second) = (remark_label(remarks, doubted), remark_label(remarks, support))
       ["If {first} were false, {second} would be too. Only one singer lies, so {first} is true."]

@@ -55,6 +55,8 @@ test "each move has its own argument" {
   expect argued(:vouch([0, 1])) == "A1 and A2 can't both be false."
   expect argued(:vouch([2, 0]))
     == "If B1 were false, A1 would be too. Only one singer lies, so B1 is true."
+  expect argued(:block(0, 4))
+    == "A1 is true: Ada stood beside Bea. Eve has to leave room for Ada and Bea."
   expect argued(:crowd(nine.of([0, 2]), 3)) == "Ada and Cal have only 2 spots between them."
 }
 
