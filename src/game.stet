@@ -1,0 +1,94 @@
+// One case in play: the board, the hints that have been read, and the accusation.
+import ./board { Board, Tiles }
+import ./casebook { Case }
+import ./choir { Singer }
+import ./reasoning { RemarkId }
+import ./solver { Deduction }
+
+pub type Game {
+  pub readonly case: Case,
+  pub readonly board: Board = Board {},
+  history: List<Board> = [],
+  pub readonly hints_read: List<Size> = [],  // positions among the case's deductions
+  pub readonly wrong_accusations: Size = 0,
+  pub readonly unmasked: Singer? = none,  // the tenor, once the case is solved
+}
+  // A case that's shown as solved has the right tenor and every tile in its place.
+  claim if @unmasked is some(tenor) { is_answer(@case, @board.tiles, tenor) }
+
+pub type Verdict =
+  | solved
+  | unfinished            // Some tiles aren't placed.
+  | refuted_by(RemarkId)  // The accusation would make an alto lie, or the tenor tell the truth.
+
+spec fn is_answer(case: Case, tiles: Tiles, accused: Singer) -> Bool {
+  accused == case.answer.tenor
+    and every singer in 0..9 { tiles.spots[singer] == case.answer.spots[singer] }
+}
+
+pub fn Game.new(take case: Case) -> Game { Game { case } }
+
+pub fn Game.is_solved(self) -> Bool { @unmasked is not none }
+
+// Changes the board in a way that can be undone. A solved case stays as it is.
+pub fn Game.change_board(edit self, change: fn(edit Board)) {
+  var changed = @board
+  change(edit changed)
+  if not @is_solved() and changed != @board { @history.push(replace(edit @board, changed)) }
+}
+
+pub fn Game.undo(edit self) {
+  if not @is_solved() and @history.pop() is some(earlier) { @board = earlier }
+}
+
+// Judges the accusation by the remarks alone. Since just one lineup fits them, that's enough.
+fn judge(case: Case, tiles: Tiles, accused: Singer) -> Verdict {
+  claim (result is :solved) == is_answer(case, tiles, accused)
+
+  lineup = tiles.lineup(accused) else return :unfinished
+  objection = case.remarks.find_where(remark => not lineup.explains(remark))
+  if objection is some(id) { :refuted_by(id) } else { :solved }
+}
+
+pub fn Game.accuse(edit self, accused: Singer) -> Verdict {
+  claim (result is :solved) == is_answer(@case, @board.tiles, accused)
+  claim @unmasked == if result is :solved { accused } else { old @unmasked }
+  claim @board == old @board
+
+  verdict = judge(@case, @board.tiles, accused)
+  match verdict {
+    :solved => @unmasked = accused
+    :unfinished => {}
+    :refuted_by(_) => @wrong_accusations += 1
+  }
+
+  verdict
+}
+
+// Returns the first deduction that the player hasn't read and the tiles don't already show. When
+// there's none, it goes back to the first that the tiles still have to catch up with.
+pub fn Game.next_hint(self) -> Size? { choose_hint(@case.deductions, @hints_read, @board.tiles) }
+
+fn choose_hint(deductions: [Deduction], hints_read: [Size], tiles: Tiles) -> Size? {
+  for at, deduction in deductions {
+    if not hints_read.has(at) and not tiles.show(deduction.step.fact) { return at }
+  }
+
+  deductions.find_where(deduction => {
+    deduction.step.fact is :stands(_, _) and not tiles.show(deduction.step.fact)
+  })
+}
+
+// Neither the pencil marks nor the answer has any say in which hint comes next.
+pub proof fn hints_ignore_pencil_and_answer(a: Game, b: Game) {
+  require a.case.deductions == b.case.deductions
+  require a.hints_read == b.hints_read, a.board.tiles == b.board.tiles
+
+  claim a.next_hint() == b.next_hint()
+}
+
+pub fn Game.read_hint(edit self, at: Size) {
+  require at < @case.deductions.size
+
+  @hints_read.push_unique(at)
+}
