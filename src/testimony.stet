@@ -1,0 +1,46 @@
+// Draws the remarks, with a row for each singer.
+import extra/tui { Frame, Style }
+import ./app { App }
+import ./choir { Singer }
+import ./reasoning { RemarkId }
+import ./wording
+
+pub const height = 9
+
+const first_column = 7
+const remark_width = 37
+
+pub fn draw(edit frame: Frame, state: App) {
+  for singer in 0..9 {
+    draw_name(edit frame, state, singer)
+    var left = first_column
+    for id, remark in state.game.case.remarks {
+      if remark.speaker != singer { continue }
+      draw_remark(edit frame, left, state, id)
+      left += remark_width
+    }
+  }
+}
+
+// A singer has a question mark until the player marks them as an alto.
+fn draw_name(edit frame: Frame, state: App, singer: Singer) {
+  name = wording.name(singer)
+  if state.game.board.pencil.altos.has(singer) {
+    frame.put(1, singer, name, Style { color: :green })
+  } else {
+    frame.put(1, singer, "{name}?", Style { bold: true })
+  }
+}
+
+fn draw_remark(edit frame: Frame, left: Int, state: App, id: RemarkId) {
+  remarks = state.game.case.remarks
+  row = remarks[id].speaker
+  frame.put(left, row, wording.remark_label(remarks, id), Style { dim: true })
+  frame.put(left + 5, row, wording.quote(remarks[id]), Style {})
+
+  // This says whether the remark is true of the player's tiles, and nothing about the answer.
+  if state.game.board.tiles.truth_of(remarks[id].statement) is some(is_true) {
+    (mark, color) = if is_true { ("✓", tui.Color.green) } else { ("✗", tui.Color.red) }
+    frame.put(left + 3, row, mark, Style { color, bold: true })
+  }
+}
