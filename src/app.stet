@@ -1,22 +1,26 @@
 // What each key does. This module knows nothing about how the screen is drawn.
 import extra/tui { Key }
 import ./choir { Singer, Spot }
-import ./game { Game }
+import ./game { Game, Verdict }
 import ./generator
 import ./nine
 import ./reasoning { Grade }
 
 // A command that's waiting for a singer's letter.
-pub type Command = cross_out_row | cross_out_column | mark_alto
+pub type Command = cross_out_row | cross_out_column | mark_alto | accuse
 
 // What the next key answers, and what the panel beside the risers shows until then.
-pub type Mode = playing | choosing(Command) | confirming_quit
+pub type Mode = playing | choosing(Command) | confirming_accusation(Singer) | confirming_quit
+
+// What the panel shows when there's no question.
+pub type Message = briefing | verdict(Singer, Verdict)
 
 pub type App {
   pub readonly game: Game,
   pub readonly number: Int,  // With the grade, this is enough to make the case again.
   pub readonly cursor: Spot = 4,
   pub readonly mode: Mode = :playing,
+  pub readonly message: Message = :briefing,
   pub readonly has_quit: Bool = false,
 }
 
@@ -29,11 +33,15 @@ pub fn App.press(edit self, key: Key) {
   match replace(edit @mode, :playing) {
     :playing => @play(key)
     :choosing(command) => if named_singer(key) is some(singer) { @carry_out(command, singer) }
+    :confirming_accusation(singer) => if key is :char('y') | :enter { @accuse(singer) }
     :confirming_quit => @has_quit = key is :char('y' | 'q')
   }
 }
 
 fn App.play(edit self, key: Key) {
+  // A verdict is about the board as it was, so it doesn't stay.
+  if @message is :verdict(_, _) { @message = :briefing }
+
   cursor = @cursor
   match key {
     :up => if cursor >= 3 { @cursor -= 3 }
@@ -46,6 +54,7 @@ fn App.play(edit self, key: Key) {
     :char('-') => @mode = :choosing(:cross_out_row)
     :char('|') => @mode = :choosing(:cross_out_column)
     :char('v') => @mode = :choosing(:mark_alto)
+    :char('t') => if not @game.is_solved() { @mode = :choosing(:accuse) }
     :char('u') => @game.undo()
     :char('q') => if @game.is_under_way() { @mode = :confirming_quit } else { @has_quit = true }
     else => if named_singer(key) is some(singer) {
@@ -70,8 +79,11 @@ fn App.carry_out(edit self, command: Command, singer: Singer) {
     :cross_out_column =>
       @game.change_board((edit board) => board.pencil.toggle_spots(singer, column))
     :mark_alto => @game.change_board((edit board) => board.pencil.toggle_alto(singer))
+    :accuse => @mode = :confirming_accusation(singer)
   }
 }
+
+fn App.accuse(edit self, singer: Singer) { @message = :verdict(singer, @game.accuse(singer)) }
 
 // Returns the singer who has this initial, in either case.
 fn named_singer(key: Key) -> Singer? {

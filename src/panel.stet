@@ -1,13 +1,25 @@
 // What the panel beside the risers says.
 import extra/tui { Run, Style }
 import ./app { App, Command }
+import ./choir { Singer }
+import ./game { Game }
+import ./reasoning { RemarkId }
 import ./wording
 
 // Returns the panel's paragraphs.
 pub fn paragraphs(state: App) -> List<Run> {
   match state.mode {
-    :playing => briefing(state)
+    :playing => match state.message {
+      :briefing | :verdict(_, :solved) => overview(state.game)
+      :verdict(_, :unfinished) => [
+        heading("Not yet."),
+        plain("Place all nine singers before you accuse one."),
+      ]
+      :verdict(accused, :refuted_by(id)) => objection(state.game, accused, id)
+    }
     :choosing(command) => question(prompt(command), "Press a letter from a to i.")
+    :confirming_accusation(singer) =>
+      question("Accuse {wording.name(singer)}?", "Press y to point your baton.")
     :confirming_quit => question("Quit, and lose this case?", "Press y to quit.")
   }
 }
@@ -16,8 +28,12 @@ fn heading(text: Str) -> Run { Run { text, style: Style { color: :cyan, bold: tr
 fn plain(text: Str) -> Run { Run { text } }
 fn aside(text: Str) -> Run { Run { text, style: Style { dim: true } } }
 
-fn briefing(state: App) -> List<Run> {
-  kinds = state.game.case.kinds().map(kind => "{kind.title}")
+fn overview(game: Game) -> List<Run> {
+  if game.unmasked is some(tenor) { finale(game, tenor) } else { briefing(game) }
+}
+
+fn briefing(game: Game) -> List<Run> {
+  kinds = game.case.kinds().map(kind => "{kind.title}")
   [
     heading("One of these altos is a tenor."),
     plain(
@@ -28,10 +44,46 @@ fn briefing(state: App) -> List<Run> {
   ]
 }
 
+fn finale(game: Game, tenor: Singer) -> List<Run> {
+  hints = game.hints_read.size.with_noun("hint", "hints")
+  slips = game.wrong_accusations.with_noun("wrong accusation", "wrong accusations")
+  [
+    Run {
+      text: "♪ Solved! {wording.name(tenor)} is the tenor. ♪",
+      style: Style { color: :green, bold: true },
+    },
+    plain(
+      "{wording.name(tenor)} protests, a little too low, and is shown across the hall to the tenors."
+    ),
+    plain(""),
+    plain("You took {hints}, and made {slips}."),
+  ]
+}
+
+fn objection(game: Game, accused: Singer, id: RemarkId) -> List<Run> {
+  (speaker, label) = (game.case.remarks[id].speaker, wording.remark_label(game.case.remarks, id))
+  reason = if speaker == accused {
+    "The tenor always lies, but {label} is true of your tiles."
+  } else {
+    "{wording.name(speaker)} would be an alto, but {label} is false of your tiles."
+  }
+
+  [
+    Run {
+      text: "Your case against {wording.name(accused)} falls flat.",
+      style: Style { color: :red, bold: true },
+    },
+    plain(reason),
+    plain(""),
+    aside("You may move the tiles and try again."),
+  ]
+}
+
 table prompt(command: Command) -> Str {
   :cross_out_row    => "Cross whom out of this row?"
   :cross_out_column => "Cross whom out of this column?"
   :mark_alto        => "Mark whom as an alto?"
+  :accuse           => "Who is the tenor?"
 }
 
 fn question(title: Str, how: Str) -> List<Run> {

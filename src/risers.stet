@@ -51,7 +51,8 @@ fn draw_spot(edit frame: Frame, state: App, spot: Spot) {
   }
 
   if state.game.board.tiles.singer_at(spot) is some(singer) {
-    frame.put(left + 3, top, " {wording.name(singer)} ", tile_style)
+    color: tui.Color = if state.game.unmasked == singer { :red } else { :usual }
+    frame.put(left + 3, top, " {wording.name(singer)} ", Style { ..tile_style, color })
   }
 
   draw_pencil_marks(edit frame, left + 1, top + 1, state.game.board, spot)

@@ -25,7 +25,9 @@ pub fn draw(edit frame: Frame, state: App) {
 // A singer has a question mark until the player marks them as an alto.
 fn draw_name(edit frame: Frame, state: App, singer: Singer) {
   name = wording.name(singer)
-  if state.game.board.pencil.altos.has(singer) {
+  if state.game.unmasked == singer {
+    frame.put(1, singer, "{name}!", Style { color: :red, bold: true })
+  } else if state.game.is_solved() or state.game.board.pencil.altos.has(singer) {
     frame.put(1, singer, name, Style { color: :green })
   } else {
     frame.put(1, singer, "{name}?", Style { bold: true })

@@ -9,7 +9,13 @@ import ./testimony
 const min_columns = 80
 const min_rows = 24
 
-const key_line = [("a-i", "place"), ("A-I", "cross out"), ("v", "alto"), ("q", "quit")]
+const key_line = [
+  ("a-i", "place"),
+  ("A-I", "cross out"),
+  ("v", "alto"),
+  ("t", "accuse"),
+  ("q", "quit"),
+]
 
 pub fn show(edit state: App) {
   ui.intercept_keys(event => {
@@ -46,8 +52,8 @@ fn case_screen(state: App) {
   ui.row(height: :fill, gap: 2, () => {
     ui.canvas(width: :fixed(risers.width), (edit frame) => risers.draw(edit frame, state))
 
-    // It's named after the mode, so that each new message starts at its top.
-    ui.scroll("{state.mode}", takes_focus: false, () => {
+    // It's named after what it shows, so that each new message starts at its top.
+    ui.scroll("{state.mode} {state.message}", takes_focus: false, () => {
       for paragraph in panel.paragraphs(state) { ui.text(paragraph.text, style: paragraph.style) }
     })
   })

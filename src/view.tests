@@ -36,3 +36,42 @@ test "a small terminal is told what size it needs" {
 test "a screen of any size can be drawn" {
   expect screen_after("a", (each(0, 1, 80, 300), each(0, 1, 24, 90))).lines().size <= 90
 }
+
+// The arrangement for easy case 1, whose tenor is Gus.
+const arrangement = "1e2c3g4a5i6d7b8f9h"
+
+// Returns the panel's words, without its line breaks.
+fn panel_after(keys: Str) -> Text {
+  var words = List<Text>()
+  for line in screen_after(keys).lines()[12..23] {
+    var text = ""
+    for column, letter in line.char_list() {
+      if column >= risers.width { text.push_char(letter) }
+    }
+
+    for word in text.words() { words.push(word) }
+  }
+
+  words.join(" ")
+}
+
+test "an accusation needs every tile, and then a confirmation" {
+  expect panel_after("tgy").starts_with("Not yet.")
+  expect panel_after("{arrangement}tg").starts_with("Accuse Gus?")
+  expect panel_after("{arrangement}tg\x1b") == panel_after("")
+}
+
+test "a wrong accusation is answered with a remark, until the next key" {
+  expect panel_after("{arrangement}tay")
+    .starts_with("Your case against Ada falls flat. The tenor always lies, but A1 is true")
+  expect panel_after("{arrangement}ftgy").contains("Ada would be an alto, but A1 is false")
+  expect panel_after("{arrangement}tay1") == panel_after("")
+}
+
+test "the right accusation ends the case" {
+  keys = "{arrangement}taytg\r"
+  expect panel_after(keys).starts_with("♪ Solved! Gus is the tenor.")
+  expect panel_after(keys).ends_with("You took 0 hints, and made 1 wrong accusation.")
+  expect screen_after(keys).contains(" Gus!  G1 ✗")
+  expect screen_after("{keys}autay") == screen_after(keys)
+}
