@@ -5,6 +5,7 @@ import ./game { Game, Verdict }
 import ./generator
 import ./nine
 import ./reasoning { Grade }
+import ./solver { Deduction }
 
 // A command that's waiting for a singer's letter.
 pub type Command = cross_out_row | cross_out_column | mark_alto | accuse
@@ -13,7 +14,7 @@ pub type Command = cross_out_row | cross_out_column | mark_alto | accuse
 pub type Mode = playing | choosing(Command) | confirming_accusation(Singer) | confirming_quit
 
 // What the panel shows when there's no question.
-pub type Message = briefing | verdict(Singer, Verdict)
+pub type Message = briefing | hint(Size) | out_of_hints | verdict(Singer, Verdict)
 
 pub type App {
   pub readonly game: Game,
@@ -39,8 +40,8 @@ pub fn App.press(edit self, key: Key) {
 }
 
 fn App.play(edit self, key: Key) {
-  // A verdict is about the board as it was, so it doesn't stay.
-  if @message is :verdict(_, _) { @message = :briefing }
+  // A hint stays up while the player acts on it. Other messages are about the board as it was.
+  if @message is not :hint(_) or key is :escape { @message = :briefing }
 
   cursor = @cursor
   match key {
@@ -55,6 +56,13 @@ fn App.play(edit self, key: Key) {
     :char('|') => @mode = :choosing(:cross_out_column)
     :char('v') => @mode = :choosing(:mark_alto)
     :char('t') => if not @game.is_solved() { @mode = :choosing(:accuse) }
+    :char('?') => if @game.next_hint() is some(at) {
+      @show_hint(at)
+    } else {
+      @message = :out_of_hints
+    }
+    :char('[') => @turn_hint(-1)
+    :char(']') => @turn_hint(1)
     :char('u') => @game.undo()
     :char('q') => if @game.is_under_way() { @mode = :confirming_quit } else { @has_quit = true }
     else => if named_singer(key) is some(singer) {
@@ -84,6 +92,21 @@ fn App.carry_out(edit self, command: Command, singer: Singer) {
 }
 
 fn App.accuse(edit self, singer: Singer) { @message = :verdict(singer, @game.accuse(singer)) }
+
+fn App.show_hint(edit self, at: Size) {
+  @game.read_hint(at)
+  @message = :hint(at)
+}
+
+// Turns to the deduction before or after the one that's shown, or reopens the last that was read.
+fn App.turn_hint(edit self, step: Int) {
+  wanted = if @message is :hint(at) { at + step } else { @game.hints_read.last() else return }
+  if 0 <= wanted < @game.case.deductions.size { @show_hint(wanted) }
+}
+
+pub fn App.shown_hint(self) -> read Deduction? {
+  if @message is :hint(at) { @game.case.deductions[at] } else { none }
+}
 
 // Returns the singer who has this initial, in either case.
 fn named_singer(key: Key) -> Singer? {

@@ -6,11 +6,19 @@ import ./game { Game }
 import ./reasoning { RemarkId }
 import ./wording
 
+// The columns that the risers and a scrollbar leave.
+const width = 37
+
 // Returns the panel's paragraphs.
 pub fn paragraphs(state: App) -> List<Run> {
   match state.mode {
     :playing => match state.message {
       :briefing | :verdict(_, :solved) => overview(state.game)
+      :hint(at) => hint_page(wording.hint(state.game.case, at))
+      :out_of_hints => [
+        heading("No more hints."),
+        plain("Your tiles agree with every deduction. Press [ to look back over them."),
+      ]
       :verdict(_, :unfinished) => [
         heading("Not yet."),
         plain("Place all nine singers before you accuse one."),
@@ -42,6 +50,30 @@ fn briefing(game: Game) -> List<Run> {
     plain(""),
     aside("This case takes {wording.series(kinds, "and")}."),
   ]
+}
+
+// The conclusion comes first, so that a long argument can't push it out of sight.
+fn hint_page(hint: wording.Hint) -> List<Run> {
+  conclusion = Run { text: hint.conclusion, style: Style { color: :yellow, bold: true } }
+  var page = [heading(hint.title), conclusion] + hint.argument.map(plain)
+  if hint.earlier.is_empty() { return page }
+
+  page.push(plain("It builds on:"))
+  page + packed(hint.earlier).map(aside)
+}
+
+// Puts as many whole sentences on each line as fit.
+fn packed(sentences: [Text]) -> List<Text> {
+  var lines = List<Text>()
+  for sentence in sentences {
+    if lines.last() is some(line) and line.size + 2 + sentence.size <= width {
+      lines[lines.size - 1].add("  {sentence}")
+    } else {
+      lines.push(sentence)
+    }
+  }
+
+  lines
 }
 
 fn finale(game: Game, tenor: Singer) -> List<Run> {

@@ -55,6 +55,11 @@ fn draw_spot(edit frame: Frame, state: App, spot: Spot) {
     frame.put(left + 3, top, " {wording.name(singer)} ", Style { ..tile_style, color })
   }
 
+  // A hint stars the spots that it leaves for its singer.
+  if state.shown_hint()?.step.fact is some(:stands(_, spots)) and spots.has(spot) {
+    frame.put(left + 2, top, "*", Style { color: :yellow, bold: true })
+  }
+
   draw_pencil_marks(edit frame, left + 1, top + 1, state.game.board, spot)
 }
 

@@ -10,6 +10,8 @@ pub const height = 9
 const first_column = 7
 const remark_width = 37
 
+const cited_style = Style { color: :yellow, bold: true, reverse: true }
+
 pub fn draw(edit frame: Frame, state: App) {
   for singer in 0..9 {
     draw_name(edit frame, state, singer)
@@ -37,8 +39,10 @@ fn draw_name(edit frame: Frame, state: App, singer: Singer) {
 fn draw_remark(edit frame: Frame, left: Int, state: App, id: RemarkId) {
   remarks = state.game.case.remarks
   row = remarks[id].speaker
-  frame.put(left, row, wording.remark_label(remarks, id), Style { dim: true })
-  frame.put(left + 5, row, wording.quote(remarks[id]), Style {})
+  is_cited = state.shown_hint() is some(hint) and hint.remarks.has(id)
+  label_style = if is_cited { cited_style } else { Style { dim: true } }
+  frame.put(left, row, wording.remark_label(remarks, id), label_style)
+  frame.put(left + 5, row, wording.quote(remarks[id]), Style { color: label_style.color })
 
   // This says whether the remark is true of the player's tiles, and nothing about the answer.
   if state.game.board.tiles.truth_of(remarks[id].statement) is some(is_true) {

@@ -9,12 +9,20 @@ import ./testimony
 const min_columns = 80
 const min_rows = 24
 
-const key_line = [
+const board_keys: List<(Text, Text)> = [
   ("a-i", "place"),
   ("A-I", "cross out"),
   ("v", "alto"),
   ("t", "accuse"),
+  ("?", "hint"),
   ("q", "quit"),
+]
+
+const hint_keys: List<(Text, Text)> = [
+  ("?", "next hint"),
+  ("[ ]", "earlier, later"),
+  ("PgUp PgDn", "scroll"),
+  ("Esc", "close"),
 ]
 
 pub fn show(edit state: App) {
@@ -58,11 +66,14 @@ fn case_screen(state: App) {
     })
   })
 
-  ui.styled_text(key_runs(), wraps: false)
+  ui.styled_text(
+    key_line(if state.message is :hint(_) { hint_keys } else { board_keys }),
+    wraps: false,
+  )
 }
 
-fn key_runs() -> List<Run> {
-  key_line.flat_map(((key, action)) => [
+fn key_line(keys: [(Text, Text)]) -> List<Run> {
+  keys.flat_map(((key, action)) => [
     Run { text: " {key} ", style: Style { color: :cyan, bold: true } },
     Run { text: "{action} ", style: Style { dim: true } },
   ])

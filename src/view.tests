@@ -75,3 +75,43 @@ test "the right accusation ends the case" {
   expect screen_after(keys).contains(" Gus!  G1 ✗")
   expect screen_after("{keys}autay") == screen_after(keys)
 }
+
+test "a hint names its remarks and earlier deductions, and stars its spots" {
+  expect panel_after("?") == "Hint #1: clash Gus or Ivy is the tenor. G1 and I2 can't both be true."
+  expect panel_after("???????")
+    == "Hint #7: direct reading Cal is at 2. C2 is true: Cal stood just left of Gus. "
+      + "It builds on: #1 Gus or Ivy is the tenor. #6 Cal is at 2 or 3."
+  expect screen_after("??????").contains("│ 1          2*         3*        │")
+}
+
+test "a hint stays up during play, and can be closed, reopened and paged through" {
+  expect panel_after("??1aB") == panel_after("??")
+  expect panel_after("??\x1b") == panel_after("") and panel_after("[") == panel_after("")
+  expect panel_after("??\x1b\x1b1]") == panel_after("??")
+  expect panel_after("???[[[[") == panel_after("?") and panel_after("?]]") == panel_after("???")
+}
+
+test "wrong pencil marks change no hint" {
+  expect panel_after("2C3Gvg-e???????") == panel_after("???????")
+}
+
+test "with every tile right, only the hints about the tenor are left" {
+  expect panel_after("{arrangement}??").starts_with("Hint #16: testing a remark Gus is the tenor.")
+  expect panel_after("{arrangement}???").starts_with("No more hints.")
+}
+
+test "every line of a long hint can be scrolled into view" {
+  var state = App.new(:hard, 5), session = ui.Session.new((80, 24)), scrolled = 0
+  for at in 0..state.game.case.deductions.size {
+    session.send_keys("?")
+    var seen = render(edit session, edit state)
+    expect seen.contains("Hint #{at + 1}:")
+    session.send_keys("\x1b[6~")
+    next_page = render(edit session, edit state)
+    if next_page != seen { scrolled += 1 }
+    seen += next_page
+    for cited in state.game.case.deductions[at].earlier { expect seen.contains("#{cited + 1} ") }
+  }
+
+  expect scrolled > 0
+}
