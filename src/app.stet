@@ -1,4 +1,5 @@
 // What each key does. This module knows nothing about how the screen is drawn.
+import random { Rng }
 import extra/tui { Key }
 import ./choir { Singer, Spot }
 import ./game { Game, Verdict }
@@ -7,11 +8,20 @@ import ./nine
 import ./reasoning { Grade }
 import ./solver { Deduction }
 
+// A fresh case's number is short enough to pass on to a friend.
+const last_fresh_number = 999_999
+
 // A command that's waiting for a singer's letter.
 pub type Command = cross_out_row | cross_out_column | mark_alto | accuse
 
 // What the next key answers, and what the panel beside the risers shows until then.
-pub type Mode = playing | choosing(Command) | confirming_accusation(Singer) | confirming_quit
+pub type Mode =
+  | playing
+  | choosing(Command)
+  | confirming_accusation(Singer)
+  | choosing_grade
+  | reading_help
+  | confirming_quit
 
 // What the panel shows when there's no question.
 pub type Message = briefing | hint(Size) | out_of_hints | verdict(Singer, Verdict)
@@ -23,10 +33,13 @@ pub type App {
   pub readonly mode: Mode = :playing,
   pub readonly message: Message = :briefing,
   pub readonly has_quit: Bool = false,
+  numbers: Rng,  // picks the number of each fresh case
 }
 
-pub fn App.new(grade: Grade, number: Int) -> App {
-  App { game: Game.new(generator.generate(grade, number)), number }
+// Starts on the case that has this number, or else on a fresh one.
+pub fn App.new(grade: Grade, chosen: Int?, take numbers: Rng = random.new(0)) -> App {
+  number = chosen else numbers.between(1, last_fresh_number)
+  App { game: Game.new(generator.generate(grade, number)), number, numbers }
 }
 
 pub fn App.press(edit self, key: Key) {
@@ -35,6 +48,8 @@ pub fn App.press(edit self, key: Key) {
     :playing => @play(key)
     :choosing(command) => if named_singer(key) is some(singer) { @carry_out(command, singer) }
     :confirming_accusation(singer) => if key is :char('y') | :enter { @accuse(singer) }
+    :choosing_grade => if named_grade(key) is some(grade) { self = App.new(grade, none, @numbers) }
+    :reading_help => {}
     :confirming_quit => @has_quit = key is :char('y' | 'q')
   }
 }
@@ -63,6 +78,8 @@ fn App.play(edit self, key: Key) {
     }
     :char('[') => @turn_hint(-1)
     :char(']') => @turn_hint(1)
+    :char('n') => @mode = :choosing_grade
+    :char('k') | :function(1) => @mode = :reading_help
     :char('u') => @game.undo()
     :char('q') => if @game.is_under_way() { @mode = :confirming_quit } else { @has_quit = true }
     else => if named_singer(key) is some(singer) {
@@ -106,6 +123,11 @@ fn App.turn_hint(edit self, step: Int) {
 
 pub fn App.shown_hint(self) -> read Deduction? {
   if @message is :hint(at) { @game.case.deductions[at] } else { none }
+}
+
+fn named_grade(key: Key) -> Grade? {
+  :char(digit) = key else return none
+  try Grade.all.get(Int(digit) - Int(Char('1')))
 }
 
 // Returns the singer who has this initial, in either case.

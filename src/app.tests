@@ -45,3 +45,12 @@ test "q asks first if there's work to lose" {
   expect after_typing("q").has_quit and after_typing("aqy").has_quit
   expect not after_typing("aq").has_quit and not after_typing("aqn").has_quit
 }
+
+test "a new case has the chosen grade and a clean board, and its number makes it again" {
+  state = after_typing("a?n2")
+  expect state.game.case.grade() == :medium and state.game.board == Board {}
+  expect state.game.hints_read.is_empty() and state.message == :briefing
+  expect state.game.case.remarks == App.new(:medium, state.number).game.case.remarks
+  expect after_typing("n2n2").number != state.number
+  expect after_typing(each("an4", "an0", "ana")).game.board == after_typing("a").game.board
+}

@@ -3,6 +3,7 @@
 // The Tenor Among the Altos, a deduction puzzle that fills the terminal.
 import cli
 import io
+import random
 import screen_io { ScreenIo }
 import terminal
 import extra/term_ui as ui
@@ -39,7 +40,7 @@ fn run_on_screen(edit app: App) -> ui.Ending {
 
 fn main() -> u8 {
   options = cli.read<Options>("tenor") catch e { return cli.report(e) }
-  var app = App.new(options.grade, options.number else (1 + Random.below(999_999)))
+  var app = App.new(options.grade, options.number, random.new(Random.bytes(8).load_le64(0)))
   ending = run_on_screen(edit app) catch e {
     return io.report(1, "tenor: can't use the terminal: {e}")
   }

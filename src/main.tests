@@ -2,6 +2,7 @@
 import sockets { FakeSignals }
 import system { FakeEnv, FakeLog, FakeStdin, FakeStdout }
 import unix { FakeTerminal }
+import extra/tui
 
 with Env = FakeEnv.new(),
   Log = FakeLog.new(),
@@ -35,4 +36,24 @@ test "the terminal is put back after SIGTERM" {
 test "it says so if there's no terminal" {
   Terminal.attached = false
   expect main() == 1 and Log.lines.any(line => line.contains("can't use the terminal"))
+}
+
+// Returns what the terminal showed just before the program left its full screen.
+fn last_screen() -> Text {
+  var pane = tui.Pane.new(80, 24, 0)
+  _ = pane.push(Stdout.out.cut_bytes("\x1b[?1049l").0)
+  pane.frame(0).text()
+}
+
+test "the options choose the first case" {
+  run_as_written()
+  Env.arguments = ["--grade", "medium", "--case", "42"]
+  Stdin.after(1s, "q")
+  expect main() == 0 and last_screen().contains("medium case 42")
+}
+
+test "a grade that doesn't exist is refused" {
+  run_as_written()
+  Env.arguments = ["--grade", "fiendish"]
+  expect main() == 2
 }

@@ -3,7 +3,7 @@ import extra/tui { Run, Style }
 import ./app { App, Command }
 import ./choir { Singer }
 import ./game { Game }
-import ./reasoning { RemarkId }
+import ./reasoning { Grade, Kind, RemarkId }
 import ./wording
 
 // The columns that the risers and a scrollbar leave.
@@ -12,7 +12,7 @@ const width = 37
 // Returns the panel's paragraphs.
 pub fn paragraphs(state: App) -> List<Run> {
   match state.mode {
-    :playing => match state.message {
+    :playing | :reading_help => match state.message {
       :briefing | :verdict(_, :solved) => overview(state.game)
       :hint(at) => hint_page(wording.hint(state.game.case, at))
       :out_of_hints => [
@@ -28,6 +28,7 @@ pub fn paragraphs(state: App) -> List<Run> {
     :choosing(command) => question(prompt(command), "Press a letter from a to i.")
     :confirming_accusation(singer) =>
       question("Accuse {wording.name(singer)}?", "Press y to point your baton.")
+    :choosing_grade => grade_menu(state.game)
     :confirming_quit => question("Quit, and lose this case?", "Press y to quit.")
   }
 }
@@ -89,6 +90,8 @@ fn finale(game: Game, tenor: Singer) -> List<Run> {
     ),
     plain(""),
     plain("You took {hints}, and made {slips}."),
+    plain(""),
+    aside("Press n for a new case."),
   ]
 }
 
@@ -109,6 +112,18 @@ fn objection(game: Game, accused: Singer, id: RemarkId) -> List<Run> {
     plain(""),
     aside("You may move the tiles and try again."),
   ]
+}
+
+fn grade_menu(game: Game) -> List<Run> {
+  title = if game.is_under_way() { "Leave this case for a new one?" } else { "A new case" }
+  var menu: List<Run> = [heading(title)]
+  for at, grade in Grade.all {
+    kinds = Kind.all.filter(kind => kind.grade == grade).map(kind => "{kind.title}")
+    menu.push(Run { text: "{at + 1}  {grade}", style: Style { bold: true } })
+    menu.push(aside("{if at == 0 { "Takes" } else { "Adds" }} {wording.series(kinds, "or")}."))
+  }
+
+  menu + [plain("Any other key goes back.")]
 }
 
 table prompt(command: Command) -> Str {

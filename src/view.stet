@@ -15,6 +15,8 @@ const board_keys: List<(Text, Text)> = [
   ("v", "alto"),
   ("t", "accuse"),
   ("?", "hint"),
+  ("n", "new"),
+  ("k", "help"),
   ("q", "quit"),
 ]
 
@@ -24,6 +26,32 @@ const hint_keys: List<(Text, Text)> = [
   ("PgUp PgDn", "scroll"),
   ("Esc", "close"),
 ]
+
+const help_text = """
+  The rules
+    Nine singers stood on the risers. One is a tenor, whose every remark is
+    false. The other eight tell the truth. Just one answer fits the remarks.
+
+    beside           next to each other in the same row
+    just left of     beside, and on the left as you see them on the screen
+    directly behind  in the same column, exactly one row further back
+    somewhere below  on any lower row, in any column. The front row is lowest
+
+    A ✓ or ✗ says whether a remark is true of the tiles as you have them.
+
+  The keys
+    arrows, 1 to 9   move to a spot
+    a to i           put that singer's tile there, or take it off (so does x)
+    A to I           cross that singer out there, or rub the mark out
+    - or |, letter   cross a singer out of this row, or this column
+    v, letter        mark a singer as an alto
+    t, letter        accuse a singer of being the tenor
+    ?                show the next hint. [ and ] turn back and forward
+    u                undo
+    n, q             start a new case, or quit
+
+  Press any key to go back.
+  """
 
 pub fn show(edit state: App) {
   ui.intercept_keys(event => {
@@ -41,6 +69,8 @@ pub fn show(edit state: App) {
       ui.text(
         "Please make the terminal at least {min_columns} by {min_rows}, or press Ctrl-C to quit."
       )
+    } else if state.mode is :reading_help {
+      ui.column(padding: (1, 0), help_screen)
     } else {
       ui.column(width: :fixed(min_columns), height: :fill, () => case_screen(state))
     }
@@ -70,6 +100,13 @@ fn case_screen(state: App) {
     key_line(if state.message is :hint(_) { hint_keys } else { board_keys }),
     wraps: false,
   )
+}
+
+fn help_screen() {
+  for line in help_text.lines() {
+    is_heading = not line.starts_with(" ")
+    ui.label(line, style: if is_heading { Style { color: :cyan, bold: true } } else { Style {} })
+  }
 }
 
 fn key_line(keys: [(Text, Text)]) -> List<Run> {

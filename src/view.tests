@@ -71,7 +71,8 @@ test "a wrong accusation is answered with a remark, until the next key" {
 test "the right accusation ends the case" {
   keys = "{arrangement}taytg\r"
   expect panel_after(keys).starts_with("♪ Solved! Gus is the tenor.")
-  expect panel_after(keys).ends_with("You took 0 hints, and made 1 wrong accusation.")
+  expect panel_after(keys)
+    .ends_with("You took 0 hints, and made 1 wrong accusation. Press n for a new case.")
   expect screen_after(keys).contains(" Gus!  G1 ✗")
   expect screen_after("{keys}autay") == screen_after(keys)
 }
@@ -114,4 +115,23 @@ test "every line of a long hint can be scrolled into view" {
   }
 
   expect scrolled > 0
+}
+
+test "the help and the menu of grades fit on the screen" {
+  expect screen_after("k").contains("Press any key to go back.")
+  expect not screen_after(each("", "k", "n", "?")).contains("…")
+  expect screen_after("ka") == screen_after("")
+  expect panel_after("an").starts_with("Leave this case for a new one? 1 easy")
+  expect panel_after("n").ends_with("3 hard Adds supposition. Any other key goes back.")
+}
+
+const all_keys = "abcdefghiABCDEFGHI123456789xu-|vtyk?[]\x1b\r\x7f"
+
+test "whatever is typed, the case can still be finished" (choices: List<u8>) {
+  var keys = ""
+  for choice in choices { keys.push(all_keys[choice % all_keys.size]) }
+
+  // A space cancels any question, and the tiles are lifted before they're placed.
+  screen = screen_after("{keys} 1x2x3x4x5x6x7x8x9x{arrangement}tgy")
+  expect screen.contains("Solved! Gus is the tenor.")
 }
