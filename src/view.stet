@@ -58,7 +58,7 @@ pub fn show(edit state: App) {
     :key(key, :plain) = event else return false
 
     // These are left for the panel, which scrolls.
-    if key is :page_up | :page_down { return false }
+    if state.mode is :playing and key is :page_up | :page_down { return false }
     state.press(key)
     if state.has_quit { ui.quit() }
     true

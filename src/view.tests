@@ -120,7 +120,7 @@ test "every line of a long hint can be scrolled into view" {
 test "the help and the menu of grades fit on the screen" {
   expect screen_after("k").contains("Press any key to go back.")
   expect not screen_after(each("", "k", "n", "?")).contains("…")
-  expect screen_after("ka") == screen_after("")
+  expect screen_after(each("ka", "k\x1b[6~")) == screen_after("")
   expect panel_after("an").starts_with("Leave this case for a new one? 1 easy")
   expect panel_after("n").ends_with("3 hard Adds supposition. Any other key goes back.")
 }
