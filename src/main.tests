@@ -47,9 +47,10 @@ fn last_screen() -> Text {
 
 test "the options choose the first case" {
   run_as_written()
-  Env.arguments = ["--grade", "medium", "--case", "42"]
+  number = each(42, 0, Int.max_value(), Int.min_value())
+  Env.arguments = ["--grade", "medium", "--case", "{number}"]
   Stdin.after(1s, "q")
-  expect main() == 0 and last_screen().contains("medium case 42")
+  expect main() == 0 and last_screen().contains("medium case {number}")
 }
 
 test "a grade that doesn't exist is refused" {

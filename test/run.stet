@@ -1,18 +1,55 @@
-// Types into the built program, PROGRAM, on a terminal of its own, and checks what it draws.
-//
-// Keep this to starting, a key or two and quitting. Test whole screens with a ui.Session.
+// Plays whole cases in the built program, PROGRAM, on a terminal of its own. It knows nothing but
+// what the hints on the screen say.
 import exec
 import net
 import settings
 import tasks
 import extra/tui
 
+const names = ["Ada", "Bea", "Cal", "Dot", "Eve", "Fay", "Gus", "Hal", "Ivy"]
+
+// Where a hint's conclusion is drawn.
+const conclusion_row = 13
+const conclusion_column = 41
+
 // Plays the program's output on `screen`, which is a terminal emulator, until that shows `text`.
 fn wait_for(terminal: net.Conn, edit screen: tui.Pane, text: Str) {
-  while not screen.frame(0).text().contains(text) {
-    output = tasks.limit_waits(10s, () => terminal.next()) catch _ { none }
+  while screen.is_updating() or not screen.frame(0).text().contains(text) {
+    output = tasks.limit_waits(30s, () => terminal.next()) catch _ { none }
     _ = screen.push(output else panic("it didn't show {text}, but {screen.frame(0).text()}"))
   }
+}
+
+fn conclusion(screen: tui.Pane) -> Text {
+  var text = ""
+  for column, letter in screen.frame(0).text().lines()[conclusion_row].char_list() {
+    if column >= conclusion_column { text.push_char(letter) }
+  }
+
+  text
+}
+
+fn play_case(terminal: net.Conn, edit screen: tui.Pane) {
+  var placed = 0, tenor: Text? = none, hints = 0
+  while placed < 9 or tenor is none {
+    hints += 1
+    terminal.add(if hints == 1 { "?" } else { "]" })
+    wait_for(terminal, edit screen, "Hint #{hints}:")
+    said = conclusion(screen)
+    for name in names {
+      key = name.first_bytes(1).lower_ascii()
+      if said.starts_with("{name} is the tenor.") { tenor = key }
+      for spot in 1..=9 {
+        if said.starts_with("{name} is at {spot}.") {
+          terminal.add("{spot}{key}".bytes)
+          placed += 1
+        }
+      }
+    }
+  }
+
+  terminal.add("t{tenor else panic("no hint named the tenor")}y".bytes)
+  wait_for(terminal, edit screen, "Solved!")
 }
 
 fn main() {
@@ -28,12 +65,20 @@ fn main() {
   :started(child) = exec.start(program, options) else panic("it didn't start")
   terminal = Exec.stream(child, :input) else panic("it has no terminal")
   var screen = tui.Pane.new(80, 24, 0)
-  wait_for(terminal, edit screen, "The Tenor Among the Altos")
-  terminal.add("a".bytes)
-  wait_for(terminal, edit screen, "[5  Ada")
-  terminal.add("qy".bytes)
+  wait_for(terminal, edit screen, "easy case")
+  play_case(terminal, edit screen)
+
+  // A failure prints the screen, which has the fresh case's number.
+  for _ in 0..20 {
+    for (key, grade) in [(2, "medium"), (3, "hard"), (1, "easy")] {
+      terminal.add("n{key}".bytes)
+      wait_for(terminal, edit screen, "{grade} case")
+      play_case(terminal, edit screen)
+    }
+  }
 
   // Read to the end, since it can't end while the terminal's buffer is full.
+  terminal.add("q".bytes)
   while tasks.limit_waits(10s, () => terminal.next()) is not none {}
   if not exec.wait_for_end(child) is :exited(0) { panic("it didn't end cleanly") }
 }
