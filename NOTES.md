@@ -14,3 +14,18 @@
 5. I can finish a case with the kinds of reasoning in its grade, and not with easier ones alone.
 6. My accusation succeeds exactly when I have every singer's place right, and the tenor too.
 7. No name tile is ever in two places, and no two tiles share a place.
+
+## Other rules
+- An accusation needs all nine tiles. A wrong one is counted, and is answered with the first remark
+  that it doesn't fit. Once a case is solved, its board can't change.
+- A tile that's put on a taken spot trades places with the one there.
+- `?` shows the first deduction that hasn't been read and that the tiles don't already agree with.
+  When all have been, it returns to the first that a tile still has to follow. Tiles only choose
+  which hint is shown, and are never part of its argument.
+- Each deduction that's opened counts as one hint, however often it's read.
+- The kinds of reasoning that a case lists are those that its hints use. Another route may avoid
+  some of them, but not all that belong to its grade.
+- The tenor's remarks are drawn from the same forms as the altos'. Nobody talks about the same pair
+  twice, and no two remarks put the same pair in the same relation.
+- Nothing is saved. `q` asks first if an unsolved board has tiles or marks, and Ctrl-C doesn't.
+- A grade and a case number always make the same case in one version of the program.
