@@ -56,7 +56,7 @@ fn judge(case: Case, tiles: Tiles, accused: Singer) -> Verdict {
 pub fn Game.accuse(edit self, accused: Singer) -> Verdict {
   claim (result is :solved) == is_answer(@case, @board.tiles, accused)
   claim @unmasked == if result is :solved { accused } else { old @unmasked }
-  claim @board == old @board
+  claim @board == old @board and identical(@case, old @case)
 
   verdict = judge(@case, @board.tiles, accused)
   match verdict {
