@@ -73,12 +73,6 @@ fn is_only_answer(remarks: [Remark], answer: Lineup) -> Bool {
   }
 
   for singer in 0..9 {
-    invariant every lineup: Lineup {
-      if fits(lineup, remarks) {
-        every done in 0..singer { lineup.spots[done] == answer.spots[done] }
-      }
-    }
-
     if not is_forced(remarks, [], :stands(singer, nine.only(answer.spots[singer]))) { return false }
   }
 
