@@ -1,6 +1,7 @@
 import ./checker
 import ./knowledge { Knowledge }
 import ./model
+import ./notepad { Notepad, plain_kinds }
 import ./reasoning { Kind }
 import ./solver { Deduction, facts_at }
 
@@ -10,6 +11,7 @@ fn expect_fair(grade: Grade, number: Int) {
   expect_one_answer(made)
   expect_hints_forced(made)
   expect_grade(made, grade)
+  expect_grade_by_model(made, grade)
 }
 
 fn expect_one_answer(made: Case) {
@@ -55,9 +57,46 @@ fn expect_grade(made: Case, grade: Grade) {
   expect not known.is_complete()
 }
 
+// The model can make each hint by the kind of reasoning in its title, and gets stuck a grade down.
+fn expect_grade_by_model(made: Case, grade: Grade) {
+  for Deduction { step, remarks, earlier, trail } in made.deductions {
+    var known = Notepad(facts_at(made.deductions, earlier))
+    cited = remarks.map(id => made.remarks[id])
+    if step.move is :suppose(guess, _) {
+      expect grade == :hard and trail.size <= 4
+      known.write(guess)
+      for link in trail {
+        expect plain_kinds(grade).any(kind => known.after(kind, cited).shows(link.fact))
+        known.write(link.fact)
+      }
+    } else {
+      expect plain_kinds(grade).has(step.move.kind())
+      expect known.after(step.move.kind(), cited).shows(step.fact)
+    }
+  }
+
+  easier = Grade.all.get(Int(grade) - 1) else return
+  expect not Notepad().exhausting(plain_kinds(easier), made.remarks).is_finished()
+}
+
 test "a case has one answer, forced hints and the right grade" {
   set_time_limit(5m)
   expect_fair(each(Grade.all), each(0..10))
+}
+
+// Most draws make no case, so this also tries the remarks that the generator throws away.
+test "the solver finishes just the remarks that the model does, at each grade below hard" {
+  set_time_limit(2m)
+  grade = each(Grade.easy, :medium)
+  var rng = random.new(0), finished = 0
+  for _ in 0..150 {
+    remarks = draw_remarks(edit rng, draw_lineup(edit rng))
+    is_finished = Notepad().exhausting(plain_kinds(grade), remarks).is_finished()
+    expect (solver.solve(remarks, grade) is not none) == is_finished
+    if is_finished { finished += 1 }
+  }
+
+  expect 10 <= finished <= 140
 }
 
 test "a number always makes the same case, and another number makes another" {

@@ -1,3 +1,7 @@
+import random { Rng }
+import ./choir { Relation }
+import ./model
+import ./notepad { Notepad }
 import ./samples { denial, remark, stands, tenor_among }
 
 fn concludes(move: Move, remarks: [Remark], known: [Fact]) -> Fact? {
@@ -97,4 +101,49 @@ test "a supposition is ruled out only if its moves reach a contradiction" {
 
 test "a kind lists only its own moves" (remarks: [Remark; 6]) {
   for kind in Kind.all { expect kind.moves(remarks).all(move => move.kind() == kind) }
+}
+
+// Returns remarks that fit a random lineup, and some true facts about it.
+fn draw_position(edit rng: Rng) -> (List<Remark>, List<Fact>) {
+  var spots: [Int; 9] = [0, 1, 2, 3, 4, 5, 6, 7, 8], remarks = List<Remark>()
+  rng.shuffle(edit spots)
+  (tenor, wanted) = (rng.below(9), rng.between(3, 18))
+  while remarks.size < wanted {
+    (speaker, subject, object) = (rng.below(9), rng.below(9), rng.below(9))
+    relation = Relation.all[rng.below(4)]
+    statement = Statement { subject, relation, object, is_denial: rng.chance(0.05) }
+    if subject != object and model.is_true(statement, spots) == (speaker != tenor) {
+      remarks.push(Remark { speaker, statement })
+    }
+  }
+
+  (spot_doubt, tenor_doubt) = (rng.float(), rng.float())
+  var known: List<Fact> = [
+    Fact.tenor_among(nine.matching(other => other == tenor or rng.chance(tenor_doubt))),
+  ]
+  for singer, spot in spots {
+    known.push(:stands(singer, nine.matching(other => other == spot or rng.chance(spot_doubt))))
+  }
+
+  (remarks, known)
+}
+
+// A kind that lost some of its moves would make cases seem harder than they are, and one that
+// gained some would make them seem easier.
+test "each kind shows just what the plain model of it shows" {
+  set_time_limit(2m)
+  kind = each(notepad.plain_kinds(:medium))
+  var rng = random.new(0), fruitful = 0
+  for _ in 0..300 {
+    (remarks, known) = draw_position(edit rng)
+    knowledge = Knowledge.new(known)
+    found = kind.moves(remarks).filter_map(move => move.conclusion(remarks, knowledge))
+    if not found.is_empty() { fruitful += 1 }
+
+    // A fact that places a singer closes that spot at once, which the model leaves to elimination.
+    expect Notepad(known + found).exhausting([:elimination], [])
+      == Notepad(known).after(kind, remarks).exhausting([:elimination], [])
+  }
+
+  expect fruitful >= 20
 }
