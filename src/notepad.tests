@@ -83,7 +83,7 @@ pub fn Notepad.meaning(self, remark: Remark) -> Statement? {
   if @suspects().size == 1 { negated(remark.statement) } else { none }
 }
 
-fn mentioned(statements: [Statement]) -> List<Singer> {
+pub fn mentioned(statements: [Statement]) -> List<Singer> {
   everyone.filter(singer => statements.any(said => said.subject == singer or said.object == singer))
 }
 
@@ -124,7 +124,7 @@ fn Notepad.can_place(
 }
 
 // Returns each way to pick this many of the items.
-fn selections<T: Copy>(items: [T], size: Int) -> List<List<T>> {
+pub fn selections<T: Copy>(items: [T], size: Int) -> List<List<T>> {
   if size == 0 { return [[]] }
   var found = List<List<T>>()
   for last, item in items {
@@ -135,10 +135,12 @@ fn selections<T: Copy>(items: [T], size: Int) -> List<List<T>> {
 }
 
 // Remarks are weighed together if one of them has a singer in common with each of the others.
+pub fn are_weighed_together(group: [Remark]) -> Bool {
+  group.any(hub => group.all(other => mentioned([hub.statement, other.statement]).size < 4))
+}
+
 fn weighed_together(remarks: [Remark], size: Int) -> List<List<Remark>> {
-  selections(remarks, size).filter(group => group.any(hub => group.all(other => {
-    mentioned([hub.statement, other.statement]).size < 4
-  })))
+  selections(remarks, size).filter(group => are_weighed_together(group))
 }
 
 // Returns the notepad with all that a single use of this kind can rule out.

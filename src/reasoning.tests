@@ -121,8 +121,14 @@ fn draw_position(edit rng: Rng) -> (List<Remark>, List<Fact>) {
   var known: List<Fact> = [
     Fact.tenor_among(nine.matching(other => other == tenor or rng.chance(tenor_doubt))),
   ]
+
+  // Half the time, singers are confined to their own rows, so that groups of three crowd together.
+  confinement = if rng.chance(0.5) { 0.7 } else { 0.0 }
   for singer, spot in spots {
-    known.push(:stands(singer, nine.matching(other => other == spot or rng.chance(spot_doubt))))
+    is_confined = rng.chance(confinement)
+    known.push(:stands(singer, nine.matching(other => {
+      if is_confined { other / 3 == spot / 3 } else { other == spot or rng.chance(spot_doubt) }
+    })))
   }
 
   (remarks, known)
@@ -146,4 +152,31 @@ test "each kind shows just what the plain model of it shows" {
   }
 
   expect fruitful >= 20
+}
+
+// A position seldom needs any one move, so this looks for each of them in the lists.
+test "the kinds list a move for every remark, singer and group that's weighed together" {
+  var rng = random.new(each(0..20))
+  (remarks, _) = draw_position(edit rng)
+  listed = Set.of(Kind.all.flat_map(kind => kind.moves(remarks)))
+  for size in 1..=3 {
+    for ids in notepad.selections(List.filled_by(remarks.size, id => RemarkId(id)), size) {
+      group = ids.map(id => remarks[id])
+      expect listed.has(:clash(ids)) == notepad.are_weighed_together(group)
+      if size == 3 or not notepad.are_weighed_together(group) { continue }
+
+      expect listed.has(:vouch(ids)) and listed.has(:vouch(ids.reversed()))
+      for singer in 0..9 {
+        is_mentioned = notepad.mentioned(group.map(said => said.statement)).has(singer)
+        expect listed.has(:follow(ids, singer)) == is_mentioned
+        if ids is [id] { expect listed.has(:block(id, singer)) != is_mentioned }
+      }
+    }
+
+    for group in notepad.selections(nine.everything.list(), size) {
+      for singer in 0..9 {
+        expect listed.has(:crowd(nine.of(group), singer)) == (size > 1 and not group.has(singer))
+      }
+    }
+  }
 }
