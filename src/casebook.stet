@@ -1,4 +1,5 @@
 // A finished case. Only `Case.solved` makes one, and it has the checker go over the solver's work.
+import ./argument { is_well_argued }
 import ./checker { forces, is_forced }
 import ./choir { Lineup, Remark, fits }
 import ./facts { Fact, holds }
@@ -18,7 +19,7 @@ pub type Case {
   claim every lineup: Lineup {
     if fits(lineup, @remarks) { lineup == @answer }
   }
-  // What each hint names is enough to force its conclusion.
+  // What each hint names is enough to force its conclusion, and each line of its argument.
   claim every at in 0..@deductions.size { is_justified(@remarks, @deductions, at) }
   // No hint leads the player away from the answer.
   claim every deduction in @deductions { holds(deduction.step.fact, @answer) }
@@ -34,6 +35,11 @@ spec fn is_justified(remarks: [Remark], deductions: [Deduction], at: Int) -> Boo
       deduction.remarks.map(id => remarks[id]),
       deduction.earlier.map(earlier => deductions[earlier].step.fact),
       deduction.step.fact,
+    )
+    and is_well_argued(
+      remarks,
+      deduction.earlier.map(earlier => deductions[earlier].step.fact),
+      deduction,
     )
 }
 
@@ -84,13 +90,12 @@ fn checks_out(remarks: [Remark], deductions: [Deduction], at: Size) -> Bool {
   claim if result { is_justified(remarks, deductions, at) }
 
   deduction = deductions[at]
-  deduction.remarks.all(id => id < remarks.size)
-    and deduction.earlier.all(earlier => earlier < at)
-    and is_forced(
-      deduction.remarks.map(id => remarks[id]),
-      deduction.earlier.map(earlier => deductions[earlier].step.fact),
-      deduction.step.fact,
-    )
+  if not deduction.remarks.all(id => id < remarks.size) { return false }
+  if not deduction.earlier.all(earlier => earlier < at) { return false }
+
+  cited = deduction.earlier.map(earlier => deductions[earlier].step.fact)
+  is_forced(deduction.remarks.map(id => remarks[id]), cited, deduction.step.fact)
+    and argument.checks_out(remarks, cited, deduction)
 }
 
 // Returns the kinds of reasoning that the case takes, from the simplest to the hardest.
