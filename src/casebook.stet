@@ -23,6 +23,8 @@ pub type Case {
   claim every at in 0..@deductions.size { is_justified(@remarks, @deductions, at) }
   // No hint leads the player away from the answer.
   claim every deduction in @deductions { holds(deduction.step.fact, @answer) }
+  // The hints go all the way, so a player who follows them can finish.
+  claim spells_out(@deductions, @answer)
 
 // The deduction cites only real remarks and earlier deductions, and they force its conclusion.
 spec fn is_justified(remarks: [Remark], deductions: [Deduction], at: Int) -> Bool {
@@ -43,6 +45,16 @@ spec fn is_justified(remarks: [Remark], deductions: [Deduction], at: Int) -> Boo
     )
 }
 
+// Some deduction names the tenor outright, and some deduction names each singer's spot.
+spec fn spells_out(deductions: [Deduction], answer: Lineup) -> Bool {
+  (any deduction in deductions { deduction.step.fact == :tenor_among(nine.only(answer.tenor)) })
+    and every singer in 0..9 {
+      any deduction in deductions {
+        deduction.step.fact == :stands(singer, nine.only(answer.spots[singer]))
+      }
+    }
+}
+
 // Returns the case that these remarks make, if the reasoning that this grade allows can finish it.
 pub fn Case.solved(remarks: [Remark], limit: Grade) -> Case? {
   deductions = solver.explain(remarks, try solver.solve(remarks, limit))
@@ -52,6 +64,7 @@ pub fn Case.solved(remarks: [Remark], limit: Grade) -> Case? {
   if not answer.is_solution(remarks) { return none }
 
   if not is_only_answer(remarks, answer) { panic("the solver overlooked a second answer") }
+  if not is_spelled_out(deductions, answer) { panic("the hints stop short of the answer") }
   for at, deduction in deductions {
     if not checks_out(remarks, deductions, at) { panic("a hint doesn't follow from what it cites") }
     if not deduction.step.fact.is_true_of(answer) { panic("a hint contradicts the answer") }
@@ -83,6 +96,20 @@ fn is_only_answer(remarks: [Remark], answer: Lineup) -> Bool {
   }
 
   is_forced(remarks, [], :tenor_among(nine.only(answer.tenor)))
+}
+
+fn is_spelled_out(deductions: [Deduction], answer: Lineup) -> Bool {
+  claim result == spells_out(deductions, answer)
+
+  for singer in 0..9 {
+    if not concludes(deductions, :stands(singer, nine.only(answer.spots[singer]))) { return false }
+  }
+
+  concludes(deductions, :tenor_among(nine.only(answer.tenor)))
+}
+
+fn concludes(deductions: [Deduction], fact: Fact) -> Bool {
+  deductions.any(deduction => deduction.step.fact == fact)
 }
 
 fn checks_out(remarks: [Remark], deductions: [Deduction], at: Size) -> Bool {

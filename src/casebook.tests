@@ -33,3 +33,11 @@ test "the check of a hint refuses one that cites too little, or cites itself" {
   deductions[1].earlier = [1]
   expect not checks_out(plain_remarks, deductions, 1)
 }
+
+test "the check of the hints refuses those that leave out the tenor or a singer's spot" {
+  deductions = plain_case().deductions
+  expect is_spelled_out(deductions, plain_answer)
+  singer = each(0..9)
+  missing = each(Fact.tenor_among(nine.only(8)), :stands(singer, nine.only(singer)))
+  expect not is_spelled_out(deductions.filter(other => other.step.fact != missing), plain_answer)
+}
