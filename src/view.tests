@@ -1,4 +1,9 @@
 // A Session runs the view with no terminal.
+import ./choir { Remark }
+import ./facts { Fact }
+import ./nine
+import ./reader
+import ./reasoning { Grade, Kind }
 
 fn render(edit session: ui.Session, edit state: App) -> Text {
   session.render((edit provider) => with ui.View = edit provider { show(edit state) }).text()
@@ -40,10 +45,10 @@ test "a screen of any size can be drawn" {
 // The arrangement for easy case 1, whose tenor is Gus.
 const arrangement = "1e2c3g4a5i6d7b8f9h"
 
-// Returns the panel's words, without its line breaks.
-fn panel_after(keys: Str) -> Text {
+// Returns the panel's words on these lines of the screen, without its line breaks.
+fn panel_words(lines: [Str]) -> Text {
   var words = List<Text>()
-  for line in screen_after(keys).lines()[12..23] {
+  for line in lines {
     var text = ""
     for column, letter in line.char_list() {
       if column >= risers.width { text.push_char(letter) }
@@ -54,6 +59,8 @@ fn panel_after(keys: Str) -> Text {
 
   words.join(" ")
 }
+
+fn panel_after(keys: Str) -> Text { panel_words(screen_after(keys).lines()[12..23]) }
 
 test "an accusation needs every tile, and then a confirmation" {
   expect panel_after("tgy").starts_with("Not yet.")
@@ -134,4 +141,65 @@ test "whatever is typed, the case can still be finished" (choices: List<u8>) {
   // A space cancels any question, and the tiles are lifted before they're placed.
   screen = screen_after("{keys} 1x2x3x4x5x6x7x8x9x{arrangement}tgy")
   expect screen.contains("Solved! Gus is the tenor.")
+}
+
+// Reads the remarks from a screen that has no tiles on it.
+fn remarks_on(screen: Str) -> List<Remark> {
+  var remarks = List<Remark>()
+  for speaker, line in screen.lines()[2..11] {
+    for place, part in sentences(line.trim_prefix(" {reader.names[speaker]}?")) {
+      expect reader.labels_in(part) == [2 * speaker + place]
+      remarks.push(Remark { speaker, statement: reader.statement(part[2..], speaker) })
+    }
+  }
+
+  remarks
+}
+
+fn sentences(text: Str) -> List<Text> {
+  text.split('.').map(part => "{part.trim()}").filter(part => not part.is_empty())
+}
+
+// Reads the hint on a screen that's tall enough for all of it. Returns its conclusion, once that's
+// been argued from the remarks on the screen and the conclusions of earlier hints.
+fn read_hint(screen: Str, earlier: [Fact]) -> Fact {
+  lines = screen.lines()
+  (body, footnotes) = panel_words(lines[13..lines.size - 1]).cut_text("It builds on:")
+  cited = sentences(footnotes else "").map(footnote => {
+    (label, some(words)) = footnote.cut(' ') else panic("no such footnote: {footnote}")
+    number = label.trim_prefix("#").to_int() else panic("no such hint: {label}")
+    expect reader.fact(words) == earlier[number - 1]
+    earlier[number - 1]
+  })
+
+  said = sentences(body)
+  conclusion = reader.fact(said[0])
+  reader.expect_convincing(said[1..], conclusion, remarks_on(screen), cited)
+
+  starred = nine.matching(spot => screen.contains("{spot + 1}*"))
+  expect starred == if conclusion is :stands(_, spots) { spots } else { nine.nothing }
+  conclusion
+}
+
+test "a player who has only the screen can check each sentence of each hint" {
+  set_time_limit(5m)
+  (grade, count) = each((Grade.easy, 10), (:medium, 40), (:hard, 8))
+  var numbers = List.filled_by(count, number => number), titles = Set<Text>()
+  if grade is :medium { numbers.push(173) }  // Only one case in several hundred takes crowding.
+  for number in numbers {
+    var state = App.new(grade, number), session = ui.Session.new((80, 50)), facts = List<Fact>()
+    expect remarks_on(render(edit session, edit state)) == state.game.case.remarks
+    for at, deduction in copy state.game.case.deductions {
+      session.send_keys("?")
+      screen = render(edit session, edit state)
+      titles.add(panel_words(screen.lines()[12..13]).trim_prefix("Hint #{at + 1}: "))
+      facts.push(read_hint(screen, facts))
+      expect facts[at] == deduction.step.fact
+    }
+  }
+
+  // The cases are enough to have every kind of reasoning in them.
+  for kind in Kind.all {
+    if kind.grade == grade { expect titles.has(kind.title) }
+  }
 }
