@@ -43,6 +43,12 @@ pub fn App.new(grade: Grade, chosen: Int?, take numbers: Rng = random.new(0)) ->
 }
 
 pub fn App.press(edit self, key: Key) {
+  // Only the hint keys use up a hint or bring one up, so making a pencil mark never does.
+  claim if key is not :char('?' | '[' | ']') and old @mode is not :choosing_grade {
+    @game.hints_read == old @game.hints_read
+      and if @message is :hint(_) { @message == old @message }
+  }
+
   // A question takes one key, and any key that doesn't answer it cancels it.
   match replace(edit @mode, :playing) {
     :playing => @play(key)
@@ -123,6 +129,25 @@ fn App.turn_hint(edit self, step: Int) {
 
 pub fn App.shown_hint(self) -> read Deduction? {
   if @message is :hint(at) { @game.case.deductions[at] } else { none }
+}
+
+// Two players have the same deductions, hints and tiles, but any pencil marks and any answers.
+// Whatever key they both press, they're shown the same hint. Their tiles stay alike too, except by
+// undo, which takes back a pencil mark if that was the last change.
+pub fn keys_ignore_pencil_and_answer(edit a: App, edit b: App, key: Key) -> ProofOnly<Bool> {
+  proved require a.game.case.deductions == b.game.case.deductions
+  proved require a.game.hints_read == b.game.hints_read, a.game.board.tiles == b.game.board.tiles
+  proved require a.game.is_solved() == b.game.is_solved()
+  proved require a.cursor == b.cursor, a.mode == b.mode, a.message == b.message
+  claim result
+
+  a.press(key)
+  b.press(key)
+  proof_only(
+    (a.message == b.message or (a.message is :verdict(_, _) and b.message is :verdict(_, _)))
+      and a.game.hints_read == b.game.hints_read
+      and (a.game.board.tiles == b.game.board.tiles or key is :char('u')),
+  )
 }
 
 fn named_grade(key: Key) -> Grade? {

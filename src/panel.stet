@@ -33,6 +33,14 @@ pub fn paragraphs(state: App) -> List<Run> {
   }
 }
 
+// Nothing on the board, in pencil or otherwise, changes the words of a hint.
+pub proof fn hint_page_ignores_board(a: App, b: App) {
+  require identical(a.game.case, b.game.case), a.mode is :playing, b.mode is :playing
+  require a.message is :hint(_), a.message == b.message
+
+  claim paragraphs(a) == paragraphs(b)
+}
+
 fn heading(text: Str) -> Run { Run { text, style: Style { color: :cyan, bold: true } } }
 fn plain(text: Str) -> Run { Run { text } }
 fn aside(text: Str) -> Run { Run { text, style: Style { dim: true } } }

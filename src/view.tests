@@ -1,12 +1,17 @@
 // A Session runs the view with no terminal.
+import random
 import ./choir { Remark }
 import ./facts { Fact }
 import ./nine
 import ./reader
 import ./reasoning { Grade, Kind }
 
+fn draw(edit session: ui.Session, edit state: App) -> tui.Frame {
+  session.render((edit provider) => with ui.View = edit provider { show(edit state) })
+}
+
 fn render(edit session: ui.Session, edit state: App) -> Text {
-  session.render((edit provider) => with ui.View = edit provider { show(edit state) }).text()
+  draw(edit session, edit state).text()
 }
 
 // Returns the text on the screen after these keys are typed.
@@ -160,6 +165,8 @@ fn sentences(text: Str) -> List<Text> {
   text.split('.').map(part => "{part.trim()}").filter(part => not part.is_empty())
 }
 
+fn starred(screen: Str) -> nine.Nine { nine.matching(spot => screen.contains("{spot + 1}*")) }
+
 // Reads the hint on a screen that's tall enough for all of it. Returns its conclusion, once that's
 // been argued from the remarks on the screen and the conclusions of earlier hints.
 fn read_hint(screen: Str, earlier: [Fact]) -> Fact {
@@ -176,8 +183,7 @@ fn read_hint(screen: Str, earlier: [Fact]) -> Fact {
   conclusion = reader.fact(said[0])
   reader.expect_convincing(said[1..], conclusion, remarks_on(screen), cited)
 
-  starred = nine.matching(spot => screen.contains("{spot + 1}*"))
-  expect starred == if conclusion is :stands(_, spots) { spots } else { nine.nothing }
+  expect starred(screen) == if conclusion is :stands(_, spots) { spots } else { nine.nothing }
   conclusion
 }
 
@@ -202,4 +208,40 @@ test "a player who has only the screen can check each sentence of each hint" {
   for kind in Kind.all {
     if kind.grade == grade { expect titles.has(kind.title) }
   }
+}
+
+// Returns all that the screen says about a hint: its words, its stars and the remarks it picks out.
+fn hint_on(frame: tui.Frame) -> (Text, nine.Nine, List<Size>) {
+  screen = frame.text()
+  picked_out = frame.runs()[2..11].join([]).filter(run => run.style.reverse)
+  (
+    panel_words(screen.lines()[12..23]),
+    starred(screen),
+    picked_out.flat_map(run => reader.labels_in(run.text)),
+  )
+}
+
+test "pencil marks, however many and whenever they're made, change nothing in a hint" {
+  var rng = random.new(each(0..4))
+  var clean = App.new(:easy, 1), clean_session = ui.Session.new((80, 24))
+  var marked = copy clean, marked_session = ui.Session.new((80, 24))
+  for _ in 0..60 {
+    // A mark that's made twice is rubbed out, so each singer's marks come and go.
+    for _ in 0..rng.below(6) {
+      (spot, letter) = (rng.between(1, 9), Char(u8('a' + rng.below(9))))
+      command = ["v", "-", "|"].get(rng.below(4))
+      mark = if command is some(key) { "{key}{letter}" } else { "{letter}".upper_ascii() }
+      marked_session.send_keys("{spot}{mark}")
+    }
+
+    tile = "{rng.between(1, 9)}{Char(u8('a' + rng.below(9)))}"
+    keys = ["?", "?", "[", "]", "{tile}?"][rng.below(5)]
+    clean_session.send_keys(keys)
+    marked_session.send_keys(keys)
+    shown = hint_on(draw(edit marked_session, edit marked))
+    expect shown == hint_on(draw(edit clean_session, edit clean))
+    if clean.shown_hint() is some(hint) { expect shown.2 == hint.remarks }
+  }
+
+  expect marked.game.board.pencil != clean.game.board.pencil
 }
