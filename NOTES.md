@@ -25,7 +25,8 @@
 - Each deduction that's opened counts as one hint, however often it's read.
 - The kinds of reasoning that a case lists are those that its hints use. Another route may avoid
   some of them, but not all that belong to its grade.
-- The tenor's remarks are drawn from the same forms as the altos'. Nobody talks about the same pair
+- The tenor's remarks are drawn from the same forms as the altos', though not quite as often each,
+  since the altos can run out of true things to say in a form. Nobody talks about the same pair
   twice, and no two remarks put the same pair in the same relation.
 - Nothing is saved. `q` asks first if an unsolved board has tiles or marks, and Ctrl-C doesn't.
 - A grade and a case number always make the same case in one version of the program.

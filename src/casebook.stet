@@ -57,6 +57,8 @@ spec fn spells_out(deductions: [Deduction], answer: Lineup) -> Bool {
 
 // Returns the case that these remarks make, if the reasoning that this grade allows can finish it.
 pub fn Case.solved(remarks: [Remark], limit: Grade) -> Case? {
+  claim if result is some(made) { made.remarks == remarks }
+
   deductions = solver.explain(remarks, try solver.solve(remarks, limit))
   answer = lineup_reached(deductions)
 

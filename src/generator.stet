@@ -12,8 +12,8 @@ const remarks_each = 2
 // How often a remark is about its own speaker.
 const chance_of_first_person = 0.55
 
-// What a remark can say, and how often. The tenor draws from the same table, so the wording of a
-// remark gives nobody away either.
+// What a remark can say, and how often it's tried. The tenor draws from the same table, so no form
+// of remark gives anyone away either.
 table Form   | relation: Relation | is_denial: Bool | weight: F64 {
   beside     | :beside            | false           | 7.0
   just_left  | :just_left         | false           | 3.0
@@ -24,8 +24,30 @@ table Form   | relation: Relation | is_denial: Bool | weight: F64 {
   not_below  | :below             | true            | 0.5
 }
 
+// Each singer in turn makes two remarks, each about two different singers, and none repeats
+// another.
+spec fn is_testimony(remarks: [Remark]) -> Bool {
+  remarks.size == 18 and every id in 0..18 {
+    is_fresh(remarks[..id], remarks[id]) and remarks[id].speaker == id / 2
+  }
+}
+
+// The remark is about a pair whom its speaker hasn't talked about, and whom nobody has put in this
+// relation.
+spec fn is_fresh(earlier: [Remark], remark: Remark) -> Bool {
+  said = remark.statement
+  said.subject != said.object and every other in earlier {
+    pair = (other.statement.subject, other.statement.object)
+    if pair == (said.subject, said.object) or pair == (said.object, said.subject) {
+      other.speaker != remark.speaker and other.statement.relation != said.relation
+    }
+  }
+}
+
 // The same grade and number always make the same case.
-pub fn generate(grade: Grade, number: Int) -> Case {
+pub fn generate(grade: Grade, number: Int) -> Case uses nothing {
+  claim is_testimony(result.remarks)
+
   var rng = random.stream(number, Int(grade))
   loop {
     remarks = draw_remarks(edit rng, draw_lineup(edit rng))
@@ -47,6 +69,8 @@ fn draw_lineup(edit rng: Rng) -> Lineup {
 
 // Returns each singer's remarks in turn.
 fn draw_remarks(edit rng: Rng, lineup: Lineup) -> List<Remark> {
+  claim is_testimony(result)
+
   var remarks = List<Remark>()
   for speaker in 0..9 {
     for _ in 0..remarks_each {
@@ -58,6 +82,8 @@ fn draw_remarks(edit rng: Rng, lineup: Lineup) -> List<Remark> {
 }
 
 fn draw_remark(edit rng: Rng, lineup: Lineup, speaker: Singer, earlier: [Remark]) -> Remark {
+  claim result.speaker == speaker and is_fresh(earlier, result)
+
   loop {
     choice = rng.weighted(Form.all.map(form => form.weight)) else panic("the weights are positive")
     form = Form.all[choice]

@@ -99,6 +99,34 @@ test "the solver finishes just the remarks that the model does, at each grade be
   expect 10 <= finished <= 140
 }
 
+test "nobody talks about a pair twice, and no pair is put in the same relation twice" {
+  var rng = random.new(0)
+  for _ in 0..300 {
+    var topics = Set<(List<Singer>, Singer)>(), relations = Set<(List<Singer>, Relation)>()
+    for Remark { speaker, statement } in draw_remarks(edit rng, draw_lineup(edit rng)) {
+      pair = [statement.subject, statement.object].sorted()
+      topics.add((pair, speaker))
+      relations.add((pair, statement.relation))
+    }
+
+    expect topics.size == 18 and relations.size == 18
+  }
+}
+
+test "the tenor and the altos use the same forms, both of themselves and of others" {
+  var rng = random.new(0)
+  var by_tenor = Set<(Relation, Bool, Bool)>(), by_altos = Set<(Relation, Bool, Bool)>()
+  for _ in 0..500 {
+    lineup = draw_lineup(edit rng)
+    for Remark { speaker, statement } in draw_remarks(edit rng, lineup) {
+      form = (statement.relation, statement.is_denial, statement.singers().has(speaker))
+      if speaker == lineup.tenor { by_tenor.add(form) } else { by_altos.add(form) }
+    }
+  }
+
+  expect by_tenor == by_altos and by_tenor.size == 2 * Form.all.size
+}
+
 test "a number always makes the same case, and another number makes another" {
   expect generate(:easy, 7).remarks == generate(:easy, 7).remarks
   expect generate(:easy, 7).remarks != generate(:easy, 8).remarks
