@@ -2,7 +2,7 @@
 import random { Rng }
 import extra/tui { Key }
 import ./choir { Singer, Spot }
-import ./game { Game, Verdict }
+import ./game { Game, Verdict, is_answer }
 import ./generator
 import ./nine
 import ./reasoning { Grade }
@@ -47,6 +47,25 @@ pub fn App.press(edit self, key: Key) {
   claim if key is not :char('?' | '[' | ']') and old @mode is not :choosing_grade {
     @game.hints_read == old @game.hints_read
       and if @message is :hint(_) { @message == old @message }
+  }
+
+  // A confirmed accusation solves the case exactly when it's right, and no other key solves it.
+  claim if old @mode is :confirming_accusation(accused) and key is :char('y') | :enter {
+    @game.unmasked
+      == if is_answer(old @game.case, old @game.board.tiles, accused) {
+        accused
+      } else {
+        old @game.unmasked
+      }
+  } else if old @mode is :choosing_grade {
+    @game.unmasked is none or @game.unmasked == old @game.unmasked
+  } else {
+    @game.unmasked == old @game.unmasked
+  }
+
+  // A solved board stays as it is, until a new case takes its place.
+  claim if (old @game).is_solved() and old @mode is not :choosing_grade {
+    @game.board == old @game.board
   }
 
   // A question takes one key, and any key that doesn't answer it cancels it.

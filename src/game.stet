@@ -1,7 +1,7 @@
 // One case in play: the board, the hints that have been read, and the accusation.
 import ./board { Board, Tiles }
 import ./casebook { Case }
-import ./choir { Singer }
+import ./choir { Lineup, Remark, Singer, is_true }
 import ./reasoning { RemarkId }
 import ./solver { Deduction }
 
@@ -15,15 +15,22 @@ pub type Game {
 }
   // A case that's shown as solved has the right tenor and every tile in its place.
   claim if @unmasked is some(tenor) { is_answer(@case, @board.tiles, tenor) }
+  // A hint counts once, however often it's read.
+  claim every at in @hints_read { @hints_read.count(other => other == at) == 1 }
 
 pub type Verdict =
   | solved
   | unfinished            // Some tiles aren't placed.
   | refuted_by(RemarkId)  // The accusation would make an alto lie, or the tenor tell the truth.
 
-spec fn is_answer(case: Case, tiles: Tiles, accused: Singer) -> Bool {
+pub spec fn is_answer(case: Case, tiles: Tiles, accused: Singer) -> Bool {
   accused == case.answer.tenor
     and every singer in 0..9 { tiles.spots[singer] == case.answer.spots[singer] }
+}
+
+// In this lineup, the remark is a lie by an alto or the truth from the tenor.
+spec fn is_objection(remark: Remark, lineup: Lineup) -> Bool {
+  is_true(remark.statement, lineup) == (remark.speaker == lineup.tenor)
 }
 
 pub fn Game.new(take case: Case) -> Game { Game { case } }
@@ -57,6 +64,17 @@ pub fn Game.accuse(edit self, accused: Singer) -> Verdict {
   claim (result is :solved) == is_answer(@case, @board.tiles, accused)
   claim @unmasked == if result is :solved { accused } else { old @unmasked }
   claim @board == old @board and identical(@case, old @case)
+
+  // An accusation needs all nine tiles. A wrong one is counted, and is answered with the first
+  // remark that it doesn't fit.
+  claim (result is :unfinished) == any singer in 0..9 { @board.tiles.spots[singer] is none }
+  claim @wrong_accusations == old @wrong_accusations + if result is :refuted_by(_) { 1 } else { 0 }
+  claim if result is :refuted_by(id) {
+    @board.tiles.lineup(accused) is some(lineup)
+      and id < @case.remarks.size
+      and is_objection(@case.remarks[id], lineup)
+      and every earlier in 0..id { not is_objection(@case.remarks[earlier], lineup) }
+  }
 
   verdict = judge(@case, @board.tiles, accused)
   match verdict {

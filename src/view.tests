@@ -80,6 +80,20 @@ test "a wrong accusation is answered with a remark, until the next key" {
   expect panel_after("{arrangement}tay1") == panel_after("")
 }
 
+test "each singer can be accused, and only the tenor is unmasked" {
+  name = each(reader.names)
+  keys = "{arrangement}t{name.first_bytes(1).lower_ascii()}"
+  expect panel_after(keys).starts_with("Accuse {name}?")
+  verdict = if name == "Gus" { "♪ Solved! Gus " } else { "Your case against {name} falls flat." }
+  expect panel_after("{keys}y").starts_with(verdict)
+}
+
+test "accusing the tenor fails if any two tiles have traded places" {
+  (spot, letter) = (each(1..=9), each("abcdefghi".char_list()))
+  if arrangement.contains("{spot}{letter}") { return }
+  expect panel_after("{arrangement}{spot}{letter}tgy").starts_with("Your case against Gus falls")
+}
+
 test "the right accusation ends the case" {
   keys = "{arrangement}taytg\r"
   expect panel_after(keys).starts_with("♪ Solved! Gus is the tenor.")
