@@ -2,6 +2,7 @@
 import random
 import ./choir { Remark }
 import ./facts { Fact }
+import ./model
 import ./nine
 import ./reader
 import ./reasoning { Grade, Kind }
@@ -258,4 +259,46 @@ test "pencil marks, however many and whenever they're made, change nothing in a 
   }
 
   expect marked.game.board.pencil != clean.game.board.pencil
+}
+
+// Returns the name on each spot, and then the names that are waiting below the risers.
+fn tiles_on(screen: Str) -> (List<Text>, Text) {
+  lines = screen.lines()
+  on_spots = List.filled_by(9, spot => {
+    left = 7 + 11 * (spot % 3)
+    letters = lines[13 + 3 * (spot / 3)].char_list()[left..left + 3]
+    "{letters.map(letter => "{letter}").join("").trim()}"
+  })
+
+  (on_spots, lines[22].first_bytes(risers.width).words().map(word => "{word}").join(" "))
+}
+
+test "each tile is drawn in one place, and each remark is marked as true or false of the tiles" {
+  var rng = random.new(each(0..4)), state = App.new(:easy, 1), session = ui.Session.new((80, 24))
+  var spots = [-1; 9]  // A waiting tile has -1.
+  for _ in 0..60 {
+    (singer, spot) = (rng.below(9), rng.below(9))
+    session.send_keys("{spot + 1}{reader.names[singer].first_bytes(1).lower_ascii()}")
+    if spots[singer] == spot {
+      spots[singer] = -1
+    } else {
+      if spots.find(spot) is some(other) { spots[other] = spots[singer] }
+      spots[singer] = spot
+    }
+
+    screen = render(edit session, edit state)
+    (on_spots, waiting) = tiles_on(screen)
+    for at, name in on_spots {
+      expect name == if spots.find(at) is some(there) { reader.names[there] } else { "" }
+    }
+
+    unplaced = nine.matching(other => spots[other] < 0).list()
+    expect waiting == unplaced.map(other => reader.names[other]).join(" ")
+
+    for id, Remark { speaker, statement } in state.game.case.remarks {
+      is_settled = spots[statement.subject] >= 0 and spots[statement.object] >= 0
+      mark = if not is_settled { " " } else if model.is_true(statement, spots) { "✓" } else { "✗" }
+      expect screen.contains("{reader.names[speaker].first_bytes(1)}{id % 2 + 1} {mark} ")
+    }
+  }
 }
