@@ -2,6 +2,7 @@
 import ./board { Board, Tiles }
 import ./casebook { Case }
 import ./choir { Lineup, Remark, Singer, is_true }
+import ./nine
 import ./reasoning { RemarkId }
 import ./solver { Deduction }
 
@@ -88,7 +89,17 @@ pub fn Game.accuse(edit self, accused: Singer) -> Verdict {
 
 // Returns the first deduction that the player hasn't read and the tiles don't already show. When
 // there's none, it goes back to the first that the tiles still have to catch up with.
-pub fn Game.next_hint(self) -> Size? { choose_hint(@case.deductions, @hints_read, @board.tiles) }
+pub fn Game.next_hint(self) -> Size? {
+  // The hints run out only when every tile is right and the one that names the tenor has been read.
+  claim if result is none {
+    is_answer(@case, @board.tiles, @case.answer.tenor) and any at in 0..@case.deductions.size {
+      @hints_read.has(at)
+        and @case.deductions[at].step.fact == :tenor_among(nine.only(@case.answer.tenor))
+    }
+  }
+
+  choose_hint(@case.deductions, @hints_read, @board.tiles)
+}
 
 fn choose_hint(deductions: [Deduction], hints_read: [Size], tiles: Tiles) -> Size? {
   for at, deduction in deductions {
