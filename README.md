@@ -56,29 +56,58 @@ together when they have singers in common.
 | hard | supposition | A guess at the tenor or a spot leads to a contradiction within four steps |
 
 ## What's proved, checked and tested
-**Checked on every case before it's shown,** by a search that's proved never to miss a lineup:
+**Checked on every case before it's shown,** by a search that's proved never to miss a lineup. A
+failed check is a panic, and that none fails is only tested.
 - Exactly one arrangement and one tenor fit the remarks, with the tenor's all false and the altos'
   all true.
 - The remarks and earlier deductions that each hint cites force its conclusion, and that conclusion
   is true of the answer.
+- Where a hint takes a remark as true or false and goes on from there, the deductions that it cites
+  settle which it is. Inside a supposition, the guess and the lines above count too.
+- Each line of a supposition follows from its own remarks, those deductions, the guess and the lines
+  above. The last line is a contradiction, and the hint concludes no more than that allows.
+- The hints name every singer's spot and the tenor.
+
+These checks are about the deductions as data. Their English is only tested, and so are reasons such
+as "A1 and B1 can't both be true".
 
 **Proved:**
-- An accusation succeeds exactly when the tenor and all nine tiles are right, and a case counts as
-  solved only while they are.
-- The choice of the next hint depends only on the case's deductions, the hints that you've read and
-  your tiles. Pencil marks and the answer have no say.
-- No two tiles share a spot.
+- The key that confirms an accusation solves the case exactly when the tenor and all nine tiles are
+  right, and no other key solves it. After that, the board can't change.
+- An accusation needs all nine tiles. A wrong one is counted, and its verdict has the first remark
+  that it doesn't fit.
+- Two players who have the same deductions, hints and tiles get the same hint from the same key,
+  whatever their pencil marks and whatever the answer. The panel's words for it don't depend on the
+  board, and only `?`, `[` and `]` open a hint. (Undo takes back marks as well as tiles, so marks
+  can change which tiles it leaves.)
+- The hints don't run out until every tile is right and you've opened one that names the tenor. Each
+  counts once.
+- No two tiles share a spot, and a tile that's put on a taken spot trades places with the one there.
+- Each singer makes two remarks. Nobody talks about a pair twice, and no two remarks put a pair in
+  the same relation.
 
-The solver that writes the hints is given only the remarks, and a case doesn't keep its answer.
+The proofs are about calls that return, and they stop before anything is drawn. The types see to the
+rest of two rules: a tile has room for only one spot, and the solver that writes the hints is given
+only the remarks. A case doesn't keep its answer.
 
-**Only tested:** that a case has the right grade, that the hints reach the whole answer, that each
-line inside a supposition follows, that making a case succeeds promptly (a hard one typically takes
-a tenth of a second), that the English says what was checked, and the keys and the screen.
+**Only tested:**
+- The grades. A plain model of the table above has to agree with the solver on what each kind up to
+  medium shows, and on which remarks those kinds can finish. On sample cases, it makes each hint by
+  the kind in its title, and gets stuck a grade down.
+- The English. On sample cases that have every kind of reasoning, a test reads the remarks and hints
+  back from the screen, and checks each sentence.
+- The rest of the keys and the screen: which singer a letter means, the order of hints, and how the
+  tiles, ticks and stars are drawn.
+- That the tenor and the altos use the same forms of remark.
+- That making a case succeeds promptly. A hard one typically takes a tenth of a second.
 
 ## The code
 All of it is in src/.
 - choir and facts have the rules, and checker is the proved search.
-- knowledge, reasoning and solver work through a case as a person would. casebook has the checker
-  go over their work, and generator draws remarks until they make a case of the right grade.
+- knowledge, reasoning and solver work through a case as a person would. casebook and argument have
+  the checker go over their work, and generator draws remarks until they make a case of the right
+  grade.
 - board and game have the player's side, app has the keys, and wording has the English.
 - view lays out testimony, risers and panel.
+- The tests' own helpers are model (the rules), notepad (the kinds of reasoning) and reader (the
+  English). They're kept apart from the code that they check.
