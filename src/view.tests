@@ -44,6 +44,17 @@ test "a small terminal is told what size it needs" {
   expect screen_after("", (80, 23)).contains("at least 80 by 24")
 }
 
+test "a case can't be lost to a question that a small terminal hides" {
+  var state = App.new(:easy, 1), session = ui.Session.new((80, 24))
+  session.send_keys("1a")
+  before = render(edit session, edit state)
+  session.resize((60, 20))
+  session.send_keys(each("qq", "n1"))
+  _ = render(edit session, edit state)
+  session.resize((80, 24))
+  expect not session.has_quit() and render(edit session, edit state) == before
+}
+
 test "a screen of any size can be drawn" {
   expect screen_after("a", (each(0, 1, 80, 300), each(0, 1, 24, 90))).lines().size <= 90
 }
