@@ -174,6 +174,27 @@ test "whatever is typed, the case can still be finished" (choices: List<u8>) {
   expect screen.contains("Solved! Gus is the tenor.")
 }
 
+const sizes = [(80, 24), (120, 40), (79, 24), (80, 23), (200, 10), (40, 60)]
+
+test "a key counts exactly when the game is on the screen" (steps: List<(u8, u8)>) {
+  var resized = App.new(:easy, 1), session = ui.Session.new((80, 24))
+  var steady = copy resized, steady_session = ui.Session.new((80, 24))
+  keys = "{all_keys}nq".char_list()
+  for (size, choice) in steps.first_items(30) {
+    key = "{keys[choice % keys.size]}"
+    session.resize(sizes[size % sizes.size])
+    is_shown = not render(edit session, edit resized).contains("at least 80 by 24")
+    session.send_keys(key)
+    if is_shown { steady_session.send_keys(key) }
+
+    _ = render(edit session, edit resized)
+    session.resize((80, 24))
+    expect render(edit session, edit resized) == render(edit steady_session, edit steady)
+    expect session.has_quit() == steady_session.has_quit()
+    if session.has_quit() { return }
+  }
+}
+
 // Reads the remarks from a screen that has no tiles on it.
 fn remarks_on(screen: Str) -> List<Remark> {
   var remarks = List<Remark>()
