@@ -17,7 +17,7 @@ everyone back where they stood, and then accuse the tenor.
     ┌┴───────────── front ───────────────┴┐  #6 Cal is at 2 or 3.
 
 ## Running it
-It needs a terminal of at least 80 by 24.
+It needs a terminal of at least 80 by 24. In a smaller one, the game waits and takes no keys.
 
     stet build
     tmp/main                          # a fresh easy case

@@ -33,6 +33,14 @@ test "Ctrl-C doesn't ask, even if there's work to lose" {
   expect main() == 130 and Terminal.mode is :normal
 }
 
+test "Ctrl-C still quits in a terminal that's too small" {
+  run_as_written()
+  Terminal.columns = 60
+  Stdin.after(1s, "q")
+  Stdin.after(2s, "\x03")
+  expect main() == 130 and Terminal.mode is :normal
+}
+
 test "the terminal is put back after SIGTERM" {
   run_as_written()  // If the signal were lost, the program would rightly keep running.
   Signals.after(1s, :term)

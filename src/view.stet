@@ -54,6 +54,25 @@ const help_text = """
   """
 
 pub fn show(edit state: App) {
+  ui.with_size((columns, rows) => {
+    // The game takes no keys while it's hidden, since one could answer a question that isn't shown.
+    if columns < min_columns or rows < min_rows {
+      ui.text(
+        "Please make the terminal at least {min_columns} by {min_rows}, or press Ctrl-C to quit."
+      )
+      return
+    }
+
+    pass_keys(edit state)
+    if state.mode is :reading_help {
+      ui.column(padding: (1, 0), help_screen)
+    } else {
+      ui.column(width: :fixed(min_columns), height: :fill, () => case_screen(state))
+    }
+  })
+}
+
+fn pass_keys(edit state: App) {
   ui.intercept_keys(event => {
     :key(key, :plain) = event else return false
 
@@ -62,18 +81,6 @@ pub fn show(edit state: App) {
     state.press(key)
     if state.has_quit { ui.quit() }
     true
-  })
-
-  ui.with_size((columns, rows) => {
-    if columns < min_columns or rows < min_rows {
-      ui.text(
-        "Please make the terminal at least {min_columns} by {min_rows}, or press Ctrl-C to quit."
-      )
-    } else if state.mode is :reading_help {
-      ui.column(padding: (1, 0), help_screen)
-    } else {
-      ui.column(width: :fixed(min_columns), height: :fill, () => case_screen(state))
-    }
   })
 }
 

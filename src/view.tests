@@ -183,7 +183,7 @@ test "a key counts exactly when the game is on the screen" (steps: List<(u8, u8)
   for (size, choice) in steps.first_items(30) {
     key = "{keys[choice % keys.size]}"
     session.resize(sizes[size % sizes.size])
-    is_shown = not render(edit session, edit resized).contains("at least 80 by 24")
+    is_shown = not render(edit session, edit resized).starts_with("Please make the terminal")
     session.send_keys(key)
     if is_shown { steady_session.send_keys(key) }
 
