@@ -163,6 +163,10 @@ test "the help and the menu of grades fit on the screen" {
   expect panel_after("n").ends_with("3 hard Adds supposition. Any other key goes back.")
 }
 
+test "Ctrl-G or Shift-Tab backs out of the menu, so a digit then only moves the cursor" {
+  expect screen_after("an{each("\x07", "\x1b[Z")}1") == screen_after("a1")
+}
+
 const all_keys = "abcdefghiABCDEFGHI123456789xu-|vtyk?[]\x1b\r\x7f"
 
 test "whatever is typed, the case can still be finished" (choices: List<u8>) {
