@@ -167,6 +167,41 @@ test "Ctrl-G or Shift-Tab backs out of the menu, so a digit then only moves the 
   expect screen_after("an{each("\x07", "\x1b[Z")}1") == screen_after("a1")
 }
 
+// Each row has the keys that open a question or the help, and the characters that answer it.
+const questions = [
+  ("-", "abcdefghiABCDEFGHI"),
+  ("|", "abcdefghiABCDEFGHI"),
+  ("v", "abcdefghiABCDEFGHI"),
+  ("t", "abcdefghiABCDEFGHI"),
+  ("tg", "y\r"),
+  ("n", "123"),
+  ("q", "yq"),
+  ("k", ""),
+]
+
+test "any key that doesn't answer a question goes back" (key: tui.Key, mods: tui.Mods) {
+  var state = App.new(:easy, 1), session = ui.Session.new((80, 24))
+  session.send_keys("a?")
+  before = render(edit session, edit state)
+  for (opening, answers) in questions {
+    is_answer = match key {
+      :char(letter) => answers.chars.has(letter)
+      :enter => answers.has('\r')
+      else => false
+    }
+
+    if is_answer and mods is :plain { continue }
+    session.send_keys(opening)
+    expect render(edit session, edit state) != before
+    session.send_event(:key(key, mods))
+    expect render(edit session, edit state) == before
+    if session.has_quit() {
+      expect key == :char('c') and mods is :ctrl
+      return
+    }
+  }
+}
+
 const all_keys = "abcdefghiABCDEFGHI123456789xu-|vtyk?[]\x1b\r\x7f"
 
 test "whatever is typed, the case can still be finished" (choices: List<u8>) {
