@@ -74,7 +74,13 @@ pub fn show(edit state: App) {
 
 fn pass_keys(edit state: App) {
   ui.intercept_keys(event => {
-    :key(key, :plain) = event else return false
+    :key(key, mods) = event else return false
+
+    // A key with a modifier backs out of a question, and is passed on in case it's Ctrl-C.
+    if mods is not :plain {
+      if state.mode is not :playing { state.press(:escape) }
+      return false
+    }
 
     // These are left for the panel, which scrolls.
     if state.mode is :playing and key is :page_up | :page_down { return false }

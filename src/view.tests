@@ -180,9 +180,7 @@ const questions = [
 ]
 
 test "any key that doesn't answer a question goes back" (key: tui.Key, mods: tui.Mods) {
-  var state = App.new(:easy, 1), session = ui.Session.new((80, 24))
-  session.send_keys("a?")
-  before = render(edit session, edit state)
+  start = App.new(:easy, 1)
   for (opening, answers) in questions {
     is_answer = match key {
       :char(letter) => answers.chars.has(letter)
@@ -191,14 +189,16 @@ test "any key that doesn't answer a question goes back" (key: tui.Key, mods: tui
     }
 
     if is_answer and mods is :plain { continue }
+
+    // Each question has its own session, since one that Ctrl-Z suspends takes no more keys.
+    var state = copy start, session = ui.Session.new((80, 24))
+    session.send_keys("a?")
+    before = render(edit session, edit state)
     session.send_keys(opening)
     expect render(edit session, edit state) != before
     session.send_event(:key(key, mods))
     expect render(edit session, edit state) == before
-    if session.has_quit() {
-      expect key == :char('c') and mods is :ctrl
-      return
-    }
+    expect session.has_quit() == (key == :char('c') and mods is :ctrl)
   }
 }
 
