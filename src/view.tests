@@ -115,6 +115,11 @@ test "the right accusation ends the case" {
   expect screen_after("{keys}autay") == screen_after(keys)
 }
 
+test "looking over the hints of a solved case doesn't add to those that it took" {
+  expect panel_after("?{arrangement}tgy?[[").starts_with("Hint #14:")
+  expect panel_after("?{arrangement}tgy?[[\x1b").contains("You took 1 hint, and made 0 wrong")
+}
+
 test "a hint names its remarks and earlier deductions, and stars its spots" {
   expect panel_after("?") == "Hint #1: clash Gus or Ivy is the tenor. G1 and I2 can't both be true."
   expect panel_after("???????")
