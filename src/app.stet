@@ -35,6 +35,8 @@ pub type App {
   pub readonly has_quit: Bool = false,
   numbers: Rng,  // picks the number of each fresh case
 }
+  // Nobody is accused once the case is solved.
+  claim if @game.is_solved() { @mode is not :choosing(:accuse) | :confirming_accusation(_) }
 
 // Starts on the case that has this number, or else on a fresh one.
 pub fn App.new(grade: Grade, chosen: Int?, take numbers: Rng = random.new(0)) -> App {
@@ -63,9 +65,11 @@ pub fn App.press(edit self, key: Key) {
     @game.unmasked == old @game.unmasked
   }
 
-  // A solved board stays as it is, until a new case takes its place.
+  // A solved case keeps its board and its score, until a new case takes its place.
   claim if (old @game).is_solved() and old @mode is not :choosing_grade {
     @game.board == old @game.board
+      and @game.hints_taken() == (old @game).hints_taken()
+      and @game.wrong_accusations == old @game.wrong_accusations
   }
 
   // A question takes one key, and any key that doesn't answer it cancels it.

@@ -38,6 +38,8 @@ pub fn Game.new(take case: Case) -> Game { Game { case } }
 
 pub fn Game.is_solved(self) -> Bool { @unmasked is not none }
 
+pub fn Game.hints_taken(self) -> Size { @hints_read.size }
+
 // Returns whether leaving now would lose any of the player's work.
 pub fn Game.is_under_way(self) -> Bool { not @is_solved() and @board != Board {} }
 
