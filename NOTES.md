@@ -22,7 +22,8 @@
 - `?` shows the first deduction that hasn't been read and that the tiles don't already agree with.
   When all have been, it returns to the first that a tile still has to follow. Tiles only choose
   which hint is shown, and are never part of its argument.
-- Each deduction that's opened counts as one hint, however often it's read.
+- Each deduction that's opened counts as one hint, however often it's read. Once a case is
+  solved, its hints can still be read, and they no longer count.
 - The kinds of reasoning that a case lists are those that its hints use. Another route may avoid
   some of them, but not all that belong to its grade.
 - The tenor's remarks are drawn from the same forms as the altos', though not quite as often each,

@@ -73,7 +73,7 @@ as "A1 and B1 can't both be true".
 
 **Proved:**
 - The key that confirms an accusation solves the case exactly when the tenor and all nine tiles are
-  right, and no other key solves it. After that, the board can't change.
+  right, and no other key solves it. After that, the board and the score can't change.
 - An accusation needs all nine tiles. A wrong one is counted, and its verdict has the first remark
   that it doesn't fit.
 - Two players who have the same deductions, hints and tiles get the same hint from the same key,

@@ -68,7 +68,7 @@ pub fn App.press(edit self, key: Key) {
   // A solved case keeps its board and its score, until a new case takes its place.
   claim if (old @game).is_solved() and old @mode is not :choosing_grade {
     @game.board == old @game.board
-      and @game.hints_taken() == (old @game).hints_taken()
+      and @game.hints_taken == old @game.hints_taken
       and @game.wrong_accusations == old @game.wrong_accusations
   }
 
@@ -126,6 +126,8 @@ fn App.play(edit self, key: Key) {
 }
 
 fn App.carry_out(edit self, command: Command, singer: Singer) {
+  proved require command is not :accuse or not @game.is_solved()
+
   row = nine.matching(spot => spot / 3 == @cursor / 3)
   column = nine.matching(spot => spot % 3 == @cursor % 3)
   match command {
@@ -137,7 +139,11 @@ fn App.carry_out(edit self, command: Command, singer: Singer) {
   }
 }
 
-fn App.accuse(edit self, singer: Singer) { @message = :verdict(singer, @game.accuse(singer)) }
+fn App.accuse(edit self, singer: Singer) {
+  proved require @mode is :playing
+
+  @message = :verdict(singer, @game.accuse(singer))
+}
 
 fn App.show_hint(edit self, at: Size) {
   @game.read_hint(at)

@@ -11,6 +11,7 @@ pub type Game {
   pub readonly board: Board = Board {},
   history: List<Board> = [],
   pub readonly hints_read: List<Size> = [],  // positions among the case's deductions
+  pub readonly hints_taken: Size = 0,        // how many were read before the case was solved
   pub readonly wrong_accusations: Size = 0,
   pub readonly unmasked: Singer? = none,  // the tenor, once the case is solved
 }
@@ -18,6 +19,7 @@ pub type Game {
   claim if @unmasked is some(tenor) { is_answer(@case, @board.tiles, tenor) }
   // A hint counts once, however often it's read.
   claim every at in @hints_read { @hints_read.count(other => other == at) == 1 }
+  claim if @unmasked is none { @hints_taken == @hints_read.size }
 
 pub type Verdict =
   | solved
@@ -37,8 +39,6 @@ spec fn is_objection(remark: Remark, lineup: Lineup) -> Bool {
 pub fn Game.new(take case: Case) -> Game { Game { case } }
 
 pub fn Game.is_solved(self) -> Bool { @unmasked is not none }
-
-pub fn Game.hints_taken(self) -> Size { @hints_read.size }
 
 // Returns whether leaving now would lose any of the player's work.
 pub fn Game.is_under_way(self) -> Bool { not @is_solved() and @board != Board {} }
@@ -125,4 +125,5 @@ pub fn Game.read_hint(edit self, at: Size) {
   require at < @case.deductions.size
 
   @hints_read.push_unique(at)
+  if @unmasked is none { @hints_taken = @hints_read.size }
 }

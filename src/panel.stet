@@ -86,7 +86,7 @@ fn packed(sentences: [Text]) -> List<Text> {
 }
 
 fn finale(game: Game, tenor: Singer) -> List<Run> {
-  hints = game.hints_taken().with_noun("hint", "hints")
+  hints = game.hints_taken.with_noun("hint", "hints")
   slips = game.wrong_accusations.with_noun("wrong accusation", "wrong accusations")
   [
     Run {
