@@ -135,6 +135,10 @@ test "a hint stays up during play, and can be closed, reopened and paged through
   expect panel_after("???[[[[") == panel_after("?") and panel_after("?]]") == panel_after("???")
 }
 
+test "the hint that's reopened is the one that was closed" {
+  expect panel_after("???[[\x1b1{each("[", "]")}") == panel_after("?")
+}
+
 test "wrong pencil marks change no hint" {
   expect panel_after("2C3Gvg-e???????") == panel_after("???????")
 }
