@@ -35,6 +35,8 @@ pub type App {
   pub readonly has_quit: Bool = false,
   numbers: Rng,  // picks the number of each fresh case
 }
+  // The hint on the screen is on record as the latest that was read.
+  claim if @message is :hint(at) { @game.hints_read.last() == at }
   // Nobody is accused once the case is solved.
   claim if @game.is_solved() { @mode is not :choosing(:accuse) | :confirming_accusation(_) }
 
