@@ -22,6 +22,7 @@
 - `?` shows the first deduction that hasn't been read and that the tiles don't already agree with.
   When all have been, it returns to the first that a tile still has to follow. Tiles only choose
   which hint is shown, and are never part of its argument.
+- With no hint on the screen, `[` or `]` reopens the one that was shown last.
 - Each deduction that's opened counts as one hint, however often it's read. Once a case is
   solved, its hints can still be read, and they no longer count.
 - The kinds of reasoning that a case lists are those that its hints use. Another route may avoid

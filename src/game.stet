@@ -10,7 +10,7 @@ pub type Game {
   pub readonly case: Case,
   pub readonly board: Board = Board {},
   history: List<Board> = [],
-  pub readonly hints_read: List<Size> = [],  // positions among the case's deductions
+  pub readonly hints_read: List<Size> = [],  // positions among the deductions, the latest last
   pub readonly hints_taken: Size = 0,        // how many were read before the case was solved
   pub readonly wrong_accusations: Size = 0,
   pub readonly unmasked: Singer? = none,  // the tenor, once the case is solved
@@ -123,7 +123,11 @@ pub proof fn hints_ignore_pencil_and_answer(a: Game, b: Game) {
 
 pub fn Game.read_hint(edit self, at: Size) {
   require at < @case.deductions.size
+  claim every other: Size {
+    @hints_read.has(other) == (other == at or (old @hints_read).has(other))
+  }
 
-  @hints_read.push_unique(at)
+  @hints_read.retain(other => other != at)
+  @hints_read.push(at)
   if @unmasked is none { @hints_taken = @hints_read.size }
 }
