@@ -127,6 +127,14 @@ test "the tenor and the altos use the same forms, both of themselves and of othe
   expect by_tenor == by_altos and by_tenor.size == 2 * Form.all.size
 }
 
+test "a case lists a kind of reasoning that it uses only inside a supposition" {
+  set_time_limit(2m)
+  made = generate(:hard, 84)
+  expect not made.deductions.any(deduction => deduction.step.move.kind() is :testing)
+  expect made.deductions.any(deduction => deduction.trail.any(line => line.move.kind() is :testing))
+  expect made.kinds().has(:testing)
+}
+
 test "a number always makes the same case, and another number makes another" {
   expect generate(:easy, 7).remarks == generate(:easy, 7).remarks
   expect generate(:easy, 7).remarks != generate(:easy, 8).remarks
