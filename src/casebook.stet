@@ -129,6 +129,12 @@ fn checks_out(remarks: [Remark], deductions: [Deduction], at: Size) -> Bool {
 
 // Returns the kinds of reasoning that the case takes, from the simplest to the hardest.
 pub fn Case.kinds(self) -> List<Kind> {
+  // No line of a hint calls for reasoning that the player wasn't told of.
+  claim every deduction in @deductions {
+    result.has(deduction.step.move.kind())
+      and every line in deduction.trail { result.has(line.move.kind()) }
+  }
+
   Kind.all.filter(kind => @deductions.any(deduction => deduction.step.move.kind() == kind))
 }
 
