@@ -25,8 +25,8 @@
 - With no hint on the screen, `[` or `]` reopens the one that was shown last.
 - Each deduction that's opened counts as one hint, however often it's read. Once a case is
   solved, its hints can still be read, and they no longer count.
-- The kinds of reasoning that a case lists are those that its hints use. Another route may avoid
-  some of them, but not all that belong to its grade.
+- The kinds of reasoning that a case lists are those that its hints use, even inside a supposition.
+  Another route may avoid some of them, but not all that belong to its grade.
 - The tenor's remarks are drawn from the same forms as the altos', though not quite as often each,
   since the altos can run out of true things to say in a form. Nobody talks about the same pair
   twice, and no two remarks put the same pair in the same relation.

@@ -135,7 +135,9 @@ pub fn Case.kinds(self) -> List<Kind> {
       and every line in deduction.trail { result.has(line.move.kind()) }
   }
 
-  Kind.all.filter(kind => @deductions.any(deduction => deduction.step.move.kind() == kind))
+  Kind.all.filter(kind => @deductions.any(deduction => {
+    deduction.step.move.kind() == kind or deduction.trail.any(line => line.move.kind() == kind)
+  }))
 }
 
 // A case has the grade of its hardest kind of reasoning.
