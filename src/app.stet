@@ -1,6 +1,7 @@
 // What each key does. This module knows nothing about how the screen is drawn.
 import random { Rng }
 import extra/tui { Key }
+import ./board { Board }
 import ./choir { Singer, Spot }
 import ./game { Game, Verdict, is_answer }
 import ./generator
@@ -46,9 +47,24 @@ pub fn App.new(grade: Grade, chosen: Int?, take numbers: Rng = random.new(0)) ->
   App { game: Game.new(generator.generate(grade, number)), number, numbers }
 }
 
+spec fn starts_new_case(mode: Mode, key: Key) -> Bool {
+  mode is :choosing_grade and key is :char('1' | '2' | '3')
+}
+
 pub fn App.press(edit self, key: Key) {
+  // Only choosing a grade replaces the case, and the new one starts afresh.
+  claim if starts_new_case(old @mode, key) {
+    @game.board == Board {}
+      and @game.hints_read.is_empty()
+      and @game.wrong_accusations == 0
+      and @game.unmasked is none
+      and @message is :briefing
+  } else {
+    identical(@game.case, old @game.case)
+  }
+
   // Only the hint keys use up a hint or bring one up, so making a pencil mark never does.
-  claim if key is not :char('?' | '[' | ']') and old @mode is not :choosing_grade {
+  claim if key is not :char('?' | '[' | ']') and not starts_new_case(old @mode, key) {
     @game.hints_read == old @game.hints_read
       and if @message is :hint(_) { @message == old @message }
   }
@@ -61,14 +77,12 @@ pub fn App.press(edit self, key: Key) {
       } else {
         old @game.unmasked
       }
-  } else if old @mode is :choosing_grade {
-    @game.unmasked is none or @game.unmasked == old @game.unmasked
-  } else {
+  } else if not starts_new_case(old @mode, key) {
     @game.unmasked == old @game.unmasked
   }
 
   // A solved case keeps its board and its score, until a new case takes its place.
-  claim if (old @game).is_solved() and old @mode is not :choosing_grade {
+  claim if (old @game).is_solved() and not starts_new_case(old @mode, key) {
     @game.board == old @game.board
       and @game.hints_taken == old @game.hints_taken
       and @game.wrong_accusations == old @game.wrong_accusations

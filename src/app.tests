@@ -1,5 +1,3 @@
-import ./board { Board }
-
 fn App.type_in(edit self, keys: Str) {
   for key in keys.chars { @press(:char(key)) }
 }
