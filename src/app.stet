@@ -3,7 +3,7 @@ import random { Rng }
 import extra/tui { Key }
 import ./board { Board }
 import ./choir { Singer, Spot }
-import ./game { Game, Verdict, is_answer }
+import ./game { Game, Verdict, has_whole_answer, is_answer, is_fair_verdict }
 import ./generator
 import ./nine
 import ./reasoning { Grade }
@@ -67,6 +67,23 @@ pub fn App.press(edit self, key: Key) {
   claim if key is not :char('?' | '[' | ']') and not starts_new_case(old @mode, key) {
     @game.hints_read == old @game.hints_read
       and if @message is :hint(_) { @message == old @message }
+  }
+
+  // Asking for a hint brings one up, unless the player has the whole answer already.
+  claim if old @mode is :playing and key is :char('?') {
+    @message is :hint(_) or has_whole_answer(@game)
+  }
+
+  // A confirmed accusation gets a fair verdict, and counts once if it's wrong. No other key counts.
+  claim if old @mode is :confirming_accusation(accused) and key is :char('y') | :enter {
+    @message is :verdict(named, verdict)
+      and named == accused
+      and is_fair_verdict(@game.case, @game.board.tiles, accused, verdict)
+      and @game.board == old @game.board
+      and @game.wrong_accusations - old @game.wrong_accusations
+        == if verdict is :refuted_by(_) { 1 } else { 0 }
+  } else if not starts_new_case(old @mode, key) {
+    @game.wrong_accusations == old @game.wrong_accusations
   }
 
   // A confirmed accusation solves the case exactly when it's right, and no other key solves it.

@@ -36,6 +36,27 @@ spec fn is_objection(remark: Remark, lineup: Lineup) -> Bool {
   is_true(remark.statement, lineup) == (remark.speaker == lineup.tenor)
 }
 
+// An accusation needs all nine tiles, and succeeds exactly when it's right. A wrong one is answered
+// with the first remark that it doesn't fit.
+pub spec fn is_fair_verdict(case: Case, tiles: Tiles, accused: Singer, verdict: Verdict) -> Bool {
+  (verdict is :solved) == is_answer(case, tiles, accused)
+    and (verdict is :unfinished) == (any singer in 0..9 { tiles.spots[singer] is none })
+    and if verdict is :refuted_by(id) {
+      tiles.lineup(accused) is some(lineup)
+        and id < case.remarks.size
+        and is_objection(case.remarks[id], lineup)
+        and every earlier in 0..id { not is_objection(case.remarks[earlier], lineup) }
+    }
+}
+
+// Every tile is right, and the hint that names the tenor has been read.
+pub spec fn has_whole_answer(game: Game) -> Bool {
+  tenor = game.case.answer.tenor
+  is_answer(game.case, game.board.tiles, tenor) and any at in 0..game.case.deductions.size {
+    game.hints_read.has(at) and game.case.deductions[at].step.fact == :tenor_among(nine.only(tenor))
+  }
+}
+
 pub fn Game.new(take case: Case) -> Game { Game { case } }
 
 pub fn Game.is_solved(self) -> Bool { @unmasked is not none }
@@ -64,20 +85,10 @@ fn judge(case: Case, tiles: Tiles, accused: Singer) -> Verdict {
 }
 
 pub fn Game.accuse(edit self, accused: Singer) -> Verdict {
-  claim (result is :solved) == is_answer(@case, @board.tiles, accused)
+  claim is_fair_verdict(@case, @board.tiles, accused, result)
   claim @unmasked == if result is :solved { accused } else { old @unmasked }
   claim @board == old @board and identical(@case, old @case)
-
-  // An accusation needs all nine tiles. A wrong one is counted, and is answered with the first
-  // remark that it doesn't fit.
-  claim (result is :unfinished) == any singer in 0..9 { @board.tiles.spots[singer] is none }
   claim @wrong_accusations == old @wrong_accusations + if result is :refuted_by(_) { 1 } else { 0 }
-  claim if result is :refuted_by(id) {
-    @board.tiles.lineup(accused) is some(lineup)
-      and id < @case.remarks.size
-      and is_objection(@case.remarks[id], lineup)
-      and every earlier in 0..id { not is_objection(@case.remarks[earlier], lineup) }
-  }
 
   verdict = judge(@case, @board.tiles, accused)
   match verdict {
@@ -92,13 +103,7 @@ pub fn Game.accuse(edit self, accused: Singer) -> Verdict {
 // Returns the first deduction that the player hasn't read and the tiles don't already show. When
 // there's none, it goes back to the first that the tiles still have to catch up with.
 pub fn Game.next_hint(self) -> Size? {
-  // The hints run out only when every tile is right and the one that names the tenor has been read.
-  claim if result is none {
-    is_answer(@case, @board.tiles, @case.answer.tenor) and any at in 0..@case.deductions.size {
-      @hints_read.has(at)
-        and @case.deductions[at].step.fact == :tenor_among(nine.only(@case.answer.tenor))
-    }
-  }
+  claim if result is none { has_whole_answer(self) }
 
   choose_hint(@case.deductions, @hints_read, @board.tiles)
 }
