@@ -9,11 +9,12 @@ import ./solver { Deduction }
 
 // Someone who knows only the cited facts can agree with each line.
 pub spec fn is_well_argued(remarks: [Remark], cited: [Fact], deduction: Deduction) -> Bool {
-  has_right_voices(remarks, cited, deduction.step)
-    and if deduction.step.move is :suppose(guess, _) {
-      refutes(remarks, cited + [guess], deduction.trail)
-        and forces([], cited + [guess.opposite()], deduction.step.fact)
-    }
+  if deduction.step.move is :suppose(guess, _) {
+    refutes(remarks, cited + [guess], deduction.trail)
+      and forces([], cited + [guess.opposite()], deduction.step.fact)
+  } else {
+    follows(remarks, cited, deduction.step)
+  }
 }
 
 // Each line follows from its own remarks and the lines above it, and the last is a contradiction.
@@ -57,8 +58,8 @@ fn named_remarks(move: Move) -> List<RemarkId> {
 pub fn checks_out(remarks: [Remark], cited: [Fact], deduction: Deduction) -> Bool {
   claim if result { is_well_argued(remarks, cited, deduction) }
 
-  if not voices_check_out(remarks, cited, deduction.step) { return false }
-  :suppose(guess, _) = deduction.step.move else return true
+  :suppose(guess, _) =
+    deduction.step.move else return line_checks_out(remarks, cited, deduction.step)
   trail_checks_out(remarks, cited + [guess], deduction.trail)
     and is_forced([], cited + [guess.opposite()], deduction.step.fact)
 }

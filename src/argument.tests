@@ -9,12 +9,20 @@ fn deduction(step: Step, trail: List<Step> = []) -> Deduction {
 
 test "a remark is called true or false only if the cited facts say so" {
   move = each(Move.follow([0], 2), :follow([1, 0], 2), :block(0, 4))
-  as_true = deduction(Step { move, fact: stands(2, [0]), tenor: none })
-  as_false = deduction(Step { move, fact: stands(2, [0]), tenor: 0 })
+  fact = Fact.stands(2, nine.everything)  // This follows however the remarks are read.
+  as_true = deduction(Step { move, fact, tenor: none })
+  as_false = deduction(Step { move, fact, tenor: 0 })
   (cleared, in_doubt, caught) = ([tenor_among([7, 8])], [tenor_among([0, 8])], [tenor_among([0])])
   expect checks_out(said, cleared, as_true) and not checks_out(said, cleared, as_false)
   expect checks_out(said, caught, as_false) and not checks_out(said, caught, as_true)
   expect not checks_out(said, in_doubt, as_true) and not checks_out(said, in_doubt, as_false)
+}
+
+test "the remarks in a hint's own words have to force it, whatever else it lists" {
+  id = each(0, 1)
+  step = Step { move: :follow([id], 2), fact: stands(2, [0, 1, 2, 3, 4, 5]), tenor: 8 }
+  listing_both = Deduction { ..deduction(step), remarks: [0, 1] }
+  expect checks_out(said, [tenor_among([8])], listing_both) == (id == 0)
 }
 
 const dot_in_front = Step { move: :follow([0], 3), fact: stands(3, [6]), tenor: 8 }
