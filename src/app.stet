@@ -194,8 +194,8 @@ pub fn App.shown_hint(self) -> read Deduction? {
 }
 
 // Two players have the same deductions, hints and tiles, but any pencil marks and any answers.
-// Whatever key they both press, they're shown the same hint. Their tiles stay alike too, except by
-// undo, which takes back a pencil mark if that was the last change.
+// Whatever key they both press, they're shown the same hint. What the next key acts on stays alike
+// too, except that undo may take back a pencil mark, and q asks before it loses one.
 pub fn keys_ignore_pencil_and_answer(edit a: App, edit b: App, key: Key) -> ProofOnly<Bool> {
   proved require a.game.case.deductions == b.game.case.deductions
   proved require a.game.hints_read == b.game.hints_read, a.game.board.tiles == b.game.board.tiles
@@ -208,7 +208,9 @@ pub fn keys_ignore_pencil_and_answer(edit a: App, edit b: App, key: Key) -> Proo
   proof_only(
     (a.message == b.message or (a.message is :verdict(_, _) and b.message is :verdict(_, _)))
       and a.game.hints_read == b.game.hints_read
-      and (a.game.board.tiles == b.game.board.tiles or key is :char('u')),
+      and (a.game.board.tiles == b.game.board.tiles or key is :char('u'))
+      and a.cursor == b.cursor
+      and (a.mode == b.mode or key is :char('q')),
   )
 }
 
