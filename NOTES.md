@@ -5,6 +5,11 @@
   left to right, so by themselves they could never leave exactly one arrangement. Here, some
   "beside" remarks also give the side: "Ada stood just left of Bea".
 - **A wrong accusation.** The spec doesn't say whether it ends the case. Here it doesn't.
+- **May the form of a remark point to the tenor?** In hard cases it does. Denials, such as "I wasn't
+  beside Fay", are 43% of the tenor's remarks and 15% of the altos'. So whoever denies the most is
+  the tenor in one hard case in three, where chance would give one in nine. Easy and medium cases
+  lean far less. The generator could even this out by discarding some cases, but hard ones would
+  take longer to make, and their numbers would make different cases.
 
 ## Rules that must always hold
 1. Exactly one arrangement and one tenor fit the remarks of my case.
@@ -27,8 +32,7 @@
   solved, its hints can still be read, and they no longer count.
 - The kinds of reasoning that a case lists are those that its hints use, even inside a supposition.
   Another route may avoid some of them, but not all that belong to its grade.
-- The tenor's remarks are drawn from the same forms as the altos', though not quite as often each,
-  since the altos can run out of true things to say in a form. Nobody talks about the same pair
-  twice, and no two remarks put the same pair in the same relation.
+- The tenor's remarks are drawn from the same forms as the altos', though not as often each. Nobody
+  talks about the same pair twice, and no two remarks put the same pair in the same relation.
 - Nothing is saved. `q` asks first if an unsolved board has tiles or marks, and Ctrl-C doesn't.
 - A grade and a case number always make the same case in one version of the program.

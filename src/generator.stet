@@ -12,8 +12,8 @@ const remarks_each = 2
 // How often a remark is about its own speaker.
 const chance_of_first_person = 0.55
 
-// What a remark can say, and how often it's tried. The tenor draws from the same table, so no form
-// of remark gives anyone away either.
+// What a remark can say, and how often it's tried. The tenor draws from the same table, but the
+// draws that turn out hard are more often those in which the tenor denies things (see NOTES.md).
 table Form   | relation: Relation | is_denial: Bool | weight: F64 {
   beside     | :beside            | false           | 7.0
   just_left  | :just_left         | false           | 3.0
