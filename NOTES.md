@@ -10,6 +10,10 @@
   the tenor in one hard case in three, where chance would give one in nine. Easy and medium cases
   lean far less. The generator could even this out by discarding some cases, but hard ones would
   take longer to make, and their numbers would make different cases.
+- **May tiles choose which hint comes next?** The spec rules out only pencil marks and the answer.
+  Here `?` passes over what the tiles already show, so a skipped number can confirm a guess. And
+  since `u` takes back a mark as it does a tile, a mark can decide which tiles are left to do the
+  choosing. The alternative is to give every hint in order, including those that aren't needed.
 
 ## Rules that must always hold
 1. Exactly one arrangement and one tenor fit the remarks of my case.

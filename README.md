@@ -60,8 +60,8 @@ together when they have singers in common.
 failed check is a panic, and that none fails is only tested.
 - Exactly one arrangement and one tenor fit the remarks, with the tenor's all false and the altos'
   all true.
-- The remarks and earlier deductions that each hint cites force its conclusion, and that conclusion
-  is true of the answer.
+- The remarks that each hint names, and the earlier deductions that it cites, force its conclusion.
+  That conclusion is true of the answer.
 - Where a hint takes a remark as true or false and goes on from there, the deductions that it cites
   settle which it is. Inside a supposition, the guess and the lines above count too.
 - Each line of a supposition follows from its own remarks, those deductions, the guess and the lines
@@ -85,6 +85,7 @@ as "A1 and B1 can't both be true".
 - No two tiles share a spot, and a tile that's put on a taken spot trades places with the one there.
 - Each singer makes two remarks. Nobody talks about a pair twice, and no two remarks put a pair in
   the same relation.
+- The kinds of reasoning that a case lists include that of every line of its hints.
 
 The proofs are about calls that return, and they stop before anything is drawn. The types see to the
 rest of two rules: a tile has room for only one spot, and the solver that writes the hints is given
