@@ -1,42 +1,54 @@
 # Notes
 
 ## Open questions about the spec
-- **Mirror images.** "Beside", "behind" and "below" are all unchanged when the risers are flipped
-  left to right, so by themselves they could never leave exactly one arrangement. Here, some
-  "beside" remarks also give the side: "Ada stood just left of Bea".
-- **A wrong accusation.** The spec doesn't say whether it ends the case. Here it doesn't.
-- **May the form of a remark point to the tenor?** In hard cases it does. Denials, such as "I wasn't
-  beside Fay", are 43% of the tenor's remarks and 15% of the altos'. So whoever denies the most is
-  the tenor in one hard case in three, where chance would give one in nine. Easy and medium cases
-  lean far less. The generator could even this out by discarding some cases, but hard ones would
-  take longer to make, and their numbers would make different cases.
-- **May tiles choose which hint comes next?** The spec rules out only pencil marks and the answer.
-  Here `?` passes over what the tiles already show, so a skipped number can confirm a guess. And
-  since `u` takes back a mark as it does a tile, a mark can decide which tiles are left to do the
-  choosing. The alternative is to give every hint in order, including those that aren't needed.
+- **Should `q` ask once `r` has emptied the board?** It goes by the board as it stands, so it quits
+  at once, though `u` could still have brought the work back.
 
 ## Rules that must always hold
 1. Exactly one arrangement and one tenor fit the remarks of my case.
 2. Everything that the tenor says is false, and everything that the altos say is true.
 3. The remarks and earlier deductions that a hint names are enough to force its conclusion.
-4. A hint never depends on the hidden answer or on my pencil marks.
+4. A hint never depends on the hidden answer or on my pencil marks. A check isn't a hint, so it may
+   look at both.
 5. I can finish a case with the kinds of reasoning in its grade, and not with easier ones alone.
 6. My accusation succeeds exactly when I have every singer's place right, and the tenor too.
 7. No name tile is ever in two places, and no two tiles share a place.
+8. A check counts exactly the tiles and marks that rule out the answer.
+9. Going back leaves a board that I really had, with no slip, and one undo reverses it.
+10. Checking, showing a slip and going back never open, count or reword a hint, and never solve a
+    case.
 
 ## Other rules
 - An accusation needs all nine tiles. A wrong one is counted, and is answered with the first remark
-  that it doesn't fit. Once a case is solved, its board can't change.
+  that it doesn't fit, and play goes on. Once a case is solved, its board can't change.
 - A tile that's put on a taken spot trades places with the one there.
 - `?` shows the first deduction that hasn't been read and that the tiles don't already agree with.
   When all have been, it returns to the first that a tile still has to follow. Tiles only choose
   which hint is shown, and are never part of its argument.
 - With no hint on the screen, `[` or `]` reopens the one that was shown last.
+- `#`, one or two digits and Enter open the hint with that number, and no other. `07` is 7. A number
+  that has no hint gets "No such hint", and costs nothing. Any other key only goes back, and that
+  includes a third digit, Backspace, and Enter before a digit.
 - Each deduction that's opened counts as one hint, however often it's read. Once a case is
   solved, its hints can still be read, and they no longer count.
+- A slip is a tile on a spot that isn't its singer's, a singer crossed out at their own spot, or the
+  tenor marked as an alto. `!` says how many there are, in place of any hint, or "Nothing to check"
+  if the board is empty. Once a case is solved, `!` does nothing.
+- `s` and `r` work only while the panel reports slips or shows one. Any other key clears a check's
+  result and does its usual job, even PgDn or a key with Ctrl.
+- `s` shows the slip that would take the most presses of `u` to disappear, and ties go
+  alphabetically by singer. So a wrong tile that moves to another wrong spot is a new slip.
+- With a slip comes the number of the first hint whose conclusion alone contradicts it. For a tile,
+  that rules its spot out for its singer, or puts another singer exactly there. For a cross-out, it
+  puts the singer exactly there, and for an alto mark, it names the tenor.
+- `r` restores the first board with no slip that presses of `u` would reach. That's one more move,
+  so the moves that it passes over can still be undone.
+- A check counts once, unless the board is empty or is just as it was at the last check that
+  counted. `s` and `r` are free. The solved screen gives the count, unless it's 0.
 - The kinds of reasoning that a case lists are those that its hints use, even inside a supposition.
   Another route may avoid some of them, but not all that belong to its grade.
-- The tenor's remarks are drawn from the same forms as the altos', though not as often each. Nobody
-  talks about the same pair twice, and no two remarks put the same pair in the same relation.
+- The tenor's remarks are drawn from the same forms as the altos', though not as often each: in
+  hard cases, the tenor makes nearly three times as many denials as an alto does. Nobody talks about
+  the same pair twice, and no two remarks put the same pair in the same relation.
 - Nothing is saved. `q` asks first if an unsolved board has tiles or marks, and Ctrl-C doesn't.
 - A grade and a case number always make the same case in one version of the program.
