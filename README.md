@@ -88,8 +88,8 @@ as "A1 and B1 can't both be true".
 - The kinds of reasoning that a case lists include that of every line of its hints.
 
 The proofs are about calls that return, and they stop before anything is drawn. The types see to the
-rest of two rules: a tile has room for only one spot, and the solver that writes the hints is given
-only the remarks. A case doesn't keep its answer.
+rest of two rules: a tile has room for only one spot, and the code that writes, chooses and words
+the hints isn't given the answer.
 
 **Only tested:**
 - The grades. A plain model of the table above has to agree with the solver on what each kind up to

@@ -11,8 +11,8 @@ import ./solver { Deduction }
 pub type Case {
   pub readonly remarks: List<Remark>,
   pub readonly deductions: List<Deduction>,  // the hints, in order
-  // Only claims can read this. The running program doesn't keep the answer.
-  pub readonly answer: ProofOnly<Lineup>,
+  // This is for checking the player's work. Don't pass it to code that chooses or words a hint.
+  pub readonly answer: Lineup,
 }
   // Exactly one arrangement and one tenor fit the remarks.
   claim fits(@answer, @remarks)
@@ -72,7 +72,7 @@ pub fn Case.solved(remarks: [Remark], limit: Grade) -> Case? {
     if not deduction.step.fact.is_true_of(answer) { panic("a hint contradicts the answer") }
   }
 
-  Case { remarks, deductions, answer: proof_only(answer) }
+  Case { remarks, deductions, answer }
 }
 
 fn lineup_reached(deductions: [Deduction]) -> Lineup {

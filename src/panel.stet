@@ -14,7 +14,7 @@ pub fn paragraphs(state: App) -> List<Run> {
   match state.mode {
     :playing | :reading_help => match state.message {
       :briefing | :verdict(_, :solved) => overview(state.game)
-      :hint(at) => hint_page(wording.hint(state.game.case, at))
+      :hint(at) => hint_page(wording.hint(state.game.case.remarks, state.game.case.deductions, at))
       :out_of_hints => [
         heading("No more hints."),
         plain("Your tiles agree with every deduction. Press [ to look back over them."),

@@ -1,5 +1,4 @@
 // Puts remarks and deductions into English.
-import ./casebook { Case }
 import ./choir { Relation, Remark, Singer, Spot, Statement }
 import ./facts { Fact }
 import ./nine { Nine }
@@ -148,14 +147,14 @@ pub data Hint {
   conclusion: Text,
 }
 
-pub fn hint(current: Case, at: Size) -> Hint {
-  deduction = current.deductions[at]
+pub fn hint(remarks: [Remark], deductions: [Deduction], at: Size) -> Hint {
+  deduction = deductions[at]
   Hint {
     title: "Hint {hint_label(at)}: {deduction.step.move.kind().title}",
     earlier: deduction.earlier.map(cited => {
-      "{hint_label(cited)} {clause(current.deductions[cited].step.fact)}."
+      "{hint_label(cited)} {clause(deductions[cited].step.fact)}."
     }),
-    argument: argument(current.remarks, deduction),
+    argument: argument(remarks, deduction),
     conclusion: "{clause(deduction.step.fact)}.",
   }
 }

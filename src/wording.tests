@@ -69,13 +69,14 @@ test "a supposition spells out its trail" {
 test "a hint names exactly the remarks and deductions that were checked" {
   current = generator.generate(each(:easy, :medium, :hard), each(3, 5))
   for at, deduction in current.deductions {
-    shown = hint(current, at)
+    shown = hint(current.remarks, current.deductions, at)
     for id in 0..current.remarks.size {
       is_named = shown.argument.any(line => line.contains(remark_label(current.remarks, id)))
       expect is_named == deduction.remarks.has(id)
     }
 
-    expect shown.earlier
-      == deduction.earlier.map(cited => "#{cited + 1} {hint(current, cited).conclusion}")
+    expect shown.earlier == deduction.earlier.map(
+      cited => "#{cited + 1} {hint(current.remarks, current.deductions, cited).conclusion}"
+    )
   }
 }
