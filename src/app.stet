@@ -3,7 +3,7 @@ import random { Rng }
 import extra/tui { Key }
 import ./board { Board }
 import ./choir { Singer, Spot }
-import ./game { Game, Verdict, has_whole_answer, is_answer, is_fair_verdict }
+import ./game { Game, Report, Verdict, has_whole_answer, is_answer, is_fair_verdict }
 import ./generator
 import ./nine
 import ./reasoning { Grade }
@@ -25,7 +25,7 @@ pub type Mode =
   | confirming_quit
 
 // What the panel shows when there's no question.
-pub type Message = briefing | hint(Size) | out_of_hints | verdict(Singer, Verdict)
+pub type Message = briefing | hint(Size) | out_of_hints | verdict(Singer, Verdict) | checked(Report)
 
 pub type App {
   pub readonly game: Game,
@@ -140,6 +140,7 @@ fn App.play(edit self, key: Key) {
     }
     :char('[') => @turn_hint(-1)
     :char(']') => @turn_hint(1)
+    :char('!') => if not @game.is_solved() { @message = :checked(@game.check()) }
     :char('n') => @mode = :choosing_grade
     :char('k') | :function(1) => @mode = :reading_help
     :char('u') => @game.undo()
@@ -192,6 +193,8 @@ fn App.turn_hint(edit self, step: Int) {
 pub fn App.shown_hint(self) -> read Deduction? {
   if @message is :hint(at) { @game.case.deductions[at] } else { none }
 }
+
+pub fn App.is_showing_check(self) -> Bool { @message is :checked(_) }
 
 // Two players have the same deductions, hints and tiles, but any pencil marks and any answers.
 // Whatever key they both press, they're shown the same hint. What the next key acts on stays alike

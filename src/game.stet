@@ -4,6 +4,7 @@ import ./casebook { Case }
 import ./choir { Lineup, Remark, Singer, is_true }
 import ./nine
 import ./reasoning { RemarkId }
+import ./slips
 import ./solver { Deduction }
 
 pub type Game {
@@ -25,6 +26,11 @@ pub type Verdict =
   | solved
   | unfinished            // Some tiles aren't placed.
   | refuted_by(RemarkId)  // The accusation would make an alto lie, or the tenor tell the truth.
+
+// What a check of the board finds.
+pub type Report = nothing_to_check | no_slips | slips(Findings)
+
+pub data Findings { count: Size }
 
 pub spec fn is_answer(case: Case, tiles: Tiles, accused: Singer) -> Bool {
   accused == case.answer.tenor
@@ -73,6 +79,12 @@ pub fn Game.change_board(edit self, change: fn(edit Board)) {
 
 pub fn Game.undo(edit self) {
   if not @is_solved() and @history.pop() is some(earlier) { @board = earlier }
+}
+
+pub fn Game.check(self) -> Report {
+  if @board == Board {} { return :nothing_to_check }
+  found = slips.find(@board, @case.answer)
+  if found.is_empty() { :no_slips } else { :slips(Findings { count: found.size }) }
 }
 
 // Judges the accusation by the remarks alone. Since just one lineup fits them, that's enough.

@@ -2,7 +2,7 @@
 import extra/tui { Run, Style }
 import ./app { App, Command }
 import ./choir { Singer }
-import ./game { Game }
+import ./game { Findings, Game }
 import ./reasoning { Grade, Kind, RemarkId }
 import ./wording
 
@@ -24,6 +24,12 @@ pub fn paragraphs(state: App) -> List<Run> {
         plain("Place all nine singers before you accuse one."),
       ]
       :verdict(accused, :refuted_by(id)) => objection(state.game, accused, id)
+      :checked(:nothing_to_check) => [
+        heading("Nothing to check."),
+        plain("Place a tile or make a mark first."),
+      ]
+      :checked(:no_slips) => [heading("No slips."), plain("Your tiles and marks fit the answer.")]
+      :checked(:slips(findings)) => slip_count(findings)
     }
     :choosing(command) => question(prompt(command), "Press a letter from a to i.")
     :confirming_accusation(singer) =>
@@ -43,6 +49,7 @@ pub proof fn hint_page_ignores_board(a: App, b: App) {
 
 fn heading(text: Str) -> Run { Run { text, style: Style { color: :cyan, bold: true } } }
 fn plain(text: Str) -> Run { Run { text } }
+fn warning(text: Str) -> Run { Run { text, style: Style { color: :red, bold: true } } }
 fn aside(text: Str) -> Run { Run { text, style: Style { dim: true } } }
 
 fn overview(game: Game) -> List<Run> {
@@ -112,14 +119,15 @@ fn objection(game: Game, accused: Singer, id: RemarkId) -> List<Run> {
   }
 
   [
-    Run {
-      text: "Your case against {wording.name(accused)} falls flat.",
-      style: Style { color: :red, bold: true },
-    },
+    warning("Your case against {wording.name(accused)} falls flat."),
     plain(reason),
     plain(""),
     aside("You may move the tiles and try again."),
   ]
+}
+
+fn slip_count(findings: Findings) -> List<Run> {
+  [warning("{findings.count.with_noun("slip", "slips")}.")]
 }
 
 fn grade_menu(game: Game) -> List<Run> {

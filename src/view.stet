@@ -11,10 +11,11 @@ const min_rows = 24
 
 const board_keys: List<(Text, Text)> = [
   ("a-i", "place"),
-  ("A-I", "cross out"),
+  ("A-I", "cross"),
   ("v", "alto"),
   ("t", "accuse"),
   ("?", "hint"),
+  ("!", "check"),
   ("n", "new"),
   ("k", "help"),
   ("q", "quit"),
@@ -24,6 +25,7 @@ const hint_keys: List<(Text, Text)> = [
   ("?", "next hint"),
   ("[ ]", "earlier, later"),
   ("PgUp PgDn", "scroll"),
+  ("!", "check"),
   ("Esc", "close"),
 ]
 
@@ -47,6 +49,7 @@ const help_text = """
     v, letter        mark a singer as an alto
     t, letter        accuse a singer of being the tenor
     ?                show the next hint. [ and ] turn back and forward
+    !                check your work for slips
     u                undo
     n, q             start a new case, or quit
 
@@ -76,14 +79,13 @@ fn pass_keys(edit state: App) {
   ui.intercept_keys(event => {
     :key(key, mods) = event else return false
 
-    // A key with a modifier backs out of a question, and is passed on in case it's Ctrl-C.
-    if mods is not :plain {
-      if state.mode is not :playing { state.press(:escape) }
+    // A key with a modifier is passed on in case it's Ctrl-C, and PgUp and PgDn scroll the panel.
+    // Like any other key, they back out of a question or clear a check.
+    if mods is not :plain or (state.mode is :playing and key is :page_up | :page_down) {
+      if state.mode is not :playing or state.is_showing_check() { state.press(:escape) }
       return false
     }
 
-    // These are left for the panel, which scrolls.
-    if state.mode is :playing and key is :page_up | :page_down { return false }
     state.press(key)
     if state.has_quit { ui.quit() }
     true

@@ -211,7 +211,7 @@ test "any key that doesn't answer a question goes back" (key: tui.Key, mods: tui
   }
 }
 
-const all_keys = "abcdefghiABCDEFGHI123456789xu-|vtyk?[]\x1b\r\x7f"
+const all_keys = "abcdefghiABCDEFGHI123456789xu-|vtyk?[]!\x1b\r\x7f"
 
 test "whatever is typed, the case can still be finished" (choices: List<u8>) {
   var keys = ""
@@ -381,4 +381,35 @@ test "each tile is drawn in one place, and each remark is marked as true or fals
       expect screen.contains("{reader.names[speaker].first_bytes(1)}{id % 2 + 1} {mark} ")
     }
   }
+}
+
+test "a check says how many slips there are, and not which" {
+  expect panel_after("!").starts_with("Nothing to check.")
+  expect panel_after("!2c5Ava!").starts_with("No slips.")
+  expect panel_after("4-c!").starts_with("No slips.")
+  expect panel_after("2C1e9A!").starts_with("1 slip.")
+  expect panel_after("1e5cvg2C!").starts_with("3 slips.")
+  expect not panel_after("1e5cvg2C!").contains(each(reader.names))
+}
+
+test "a check takes the place of a hint, which can be reopened" {
+  expect screen_after("2C??????!") == screen_after("2C!")
+  expect screen_after("2C??????!]") == screen_after("2C??????")
+}
+
+test "the next key clears a check, and does its usual job" {
+  before = each("", "2c5Ava", "2C")
+  key = each("1e", "u", "?", "n", "va", "k ", "\x1b", "\x1b[A", "\x1b[6~", "\x07", "\x1b[Z")
+  expect screen_after("{before}!{key}") == screen_after("{before}{key}")
+}
+
+test "a solved case isn't checked, even if it has a wrong mark" {
+  solved = "2C{arrangement}tgy{each("", "?")}"
+  expect screen_after("{solved}!") == screen_after(solved)
+}
+
+test "the line of keys shows the check, and is whole" {
+  expect screen_after("").lines()[23]
+    == " a-i place  A-I cross  v alto  t accuse  ? hint  ! check  n new  k help  q quit"
+  expect screen_after("?").lines()[23].ends_with("! check  Esc close")
 }

@@ -1,0 +1,22 @@
+// Finds the player's slips, which are the tiles and pencil marks that rule out the answer.
+import ./board { Board }
+import ./choir { Lineup, Singer, Spot }
+
+// One thing that the player can put on the board.
+pub type Entry = tile(Singer, Spot) | cross_out(Singer, Spot) | alto_mark(Singer)
+
+// Returns the slips on the board, alphabetically by singer.
+pub fn find(board: Board, answer: Lineup) -> List<Entry> {
+  var found = List<Entry>()
+  for singer in 0..9 {
+    own_spot = answer.spots[singer]
+    if board.tiles.spots[singer] is some(spot) and spot != own_spot {
+      found.push(:tile(singer, spot))
+    }
+
+    if board.pencil.excluded[singer].has(own_spot) { found.push(:cross_out(singer, own_spot)) }
+    if singer == answer.tenor and board.pencil.altos.has(singer) { found.push(:alto_mark(singer)) }
+  }
+
+  found
+}
