@@ -3,7 +3,7 @@ import random { Rng }
 import extra/tui { Key }
 import ./board { Board }
 import ./choir { Singer, Spot }
-import ./game { Game, Report, Verdict, has_whole_answer, is_answer, is_fair_verdict }
+import ./game { Findings, Game, Report, Verdict, has_whole_answer, is_answer, is_fair_verdict }
 import ./generator
 import ./nine
 import ./reasoning { Grade }
@@ -117,6 +117,8 @@ pub fn App.press(edit self, key: Key) {
 }
 
 fn App.play(edit self, key: Key) {
+  findings = @shown_findings()
+
   // A hint stays up while the player acts on it. Other messages are about the board as it was.
   if @message is not :hint(_) or key is :escape { @message = :briefing }
 
@@ -141,6 +143,7 @@ fn App.play(edit self, key: Key) {
     :char('[') => @turn_hint(-1)
     :char(']') => @turn_hint(1)
     :char('!') => if not @game.is_solved() { @message = :checked(@game.check()) }
+    :char('r') => if findings is not none { @game.go_back() }
     :char('n') => @mode = :choosing_grade
     :char('k') | :function(1) => @mode = :reading_help
     :char('u') => @game.undo()
@@ -195,6 +198,11 @@ pub fn App.shown_hint(self) -> read Deduction? {
 }
 
 pub fn App.is_showing_check(self) -> Bool { @message is :checked(_) }
+
+// Returns what the check on the screen found, if it reports any slips.
+fn App.shown_findings(self) -> Findings? {
+  if @message is :checked(:slips(findings)) { findings } else { none }
+}
 
 // Two players have the same deductions, hints and tiles, but any pencil marks and any answers.
 // Whatever key they both press, they're shown the same hint. What the next key acts on stays alike

@@ -30,7 +30,10 @@ pub type Verdict =
 // What a check of the board finds.
 pub type Report = nothing_to_check | no_slips | slips(Findings)
 
-pub data Findings { count: Size }
+pub data Findings {
+  count: Size,
+  moves_back: Size,  // how many undos it takes to reach a board with no slip
+}
 
 pub spec fn is_answer(case: Case, tiles: Tiles, accused: Singer) -> Bool {
   accused == case.answer.tenor
@@ -84,7 +87,21 @@ pub fn Game.undo(edit self) {
 pub fn Game.check(self) -> Report {
   if @board == Board {} { return :nothing_to_check }
   found = slips.find(@board, @case.answer)
-  if found.is_empty() { :no_slips } else { :slips(Findings { count: found.size }) }
+  if found.is_empty() { return :no_slips }
+
+  :slips(Findings { count: found.size, moves_back: @history.size - @last_sound_board() })
+}
+
+// Returns the position in the history of the latest board that had no slip.
+fn Game.last_sound_board(self) -> Size {
+  @history.find_last_where(earlier => slips.find(earlier, @case.answer).is_empty())
+    else panic("play starts from an empty board")
+}
+
+// Restores the latest board that had no slip, as one more move. The board has to have a slip now.
+pub fn Game.go_back(edit self) {
+  sound = @history[@last_sound_board()]
+  @change_board((edit board) => board = sound)
 }
 
 // Judges the accusation by the remarks alone. Since just one lineup fits them, that's enough.

@@ -127,7 +127,12 @@ fn objection(game: Game, accused: Singer, id: RemarkId) -> List<Run> {
 }
 
 fn slip_count(findings: Findings) -> List<Run> {
-  [warning("{findings.count.with_noun("slip", "slips")}.")]
+  [warning("{findings.count.with_noun("slip", "slips")}."), offer_to_go_back(findings)]
+}
+
+fn offer_to_go_back(findings: Findings) -> Run {
+  moves = findings.moves_back.with_noun("move", "moves")
+  plain("Press r to go back {moves}, to your last board without a slip.")
 }
 
 fn grade_menu(game: Game) -> List<Run> {

@@ -49,7 +49,7 @@ const help_text = """
     v, letter        mark a singer as an alto
     t, letter        accuse a singer of being the tenor
     ?                show the next hint. [ and ] turn back and forward
-    !                check your work for slips
+    !                check your work. If it has slips, r goes back
     u                undo
     n, q             start a new case, or quit
 

@@ -211,7 +211,7 @@ test "any key that doesn't answer a question goes back" (key: tui.Key, mods: tui
   }
 }
 
-const all_keys = "abcdefghiABCDEFGHI123456789xu-|vtyk?[]!\x1b\r\x7f"
+const all_keys = "abcdefghiABCDEFGHI123456789xu-|vtyk?[]!r\x1b\r\x7f"
 
 test "whatever is typed, the case can still be finished" (choices: List<u8>) {
   var keys = ""
@@ -412,4 +412,28 @@ test "the line of keys shows the check, and is whole" {
   expect screen_after("").lines()[23]
     == " a-i place  A-I cross  v alto  t accuse  ? hint  ! check  n new  k help  q quit"
   expect screen_after("?").lines()[23].ends_with("! check  Esc close")
+}
+
+test "a check says how far back the last board without a slip is" {
+  expect panel_after("2C1e9A!").contains("Press r to go back 3 moves,")
+  expect panel_after("4-c!1-c!").starts_with("1 slip.")
+  expect panel_after("4-c!1-c!").contains("Press r to go back 1 move,")
+
+  // Cal's tile has been lifted, but every board since it was placed has had some slip.
+  expect panel_after("1e5cvg!x!").contains("Press r to go back 3 moves,")
+  expect screen_after("1e5cvg!x!r") == screen_after("1e5")
+}
+
+test "going back is one move, and the earlier moves can still be undone" {
+  expect screen_after("2C1e9A!r") == screen_after("9")
+  expect screen_after("2C1e9A!ru") == screen_after("2C1e9A")
+  expect screen_after("2C1e9A!ruu") == screen_after("2C1e9")
+  expect screen_after("2C1e9A!r1e5c!r") == screen_after("1e5")
+}
+
+test "r does nothing unless the panel reports slips" {
+  before = each("", "!", "2c5Ava!", "2d", "2d!3", "2d?", "2d!?", "2d!\x1b", "2d!\x1b[6~")
+  expect screen_after("{before}r") == screen_after("{before}z")
+  expect screen_after("2d!3r") == screen_after("2d3")
+  expect screen_after("2c5Ava!r!1e") == screen_after("2c5Ava1e")
 }
