@@ -12,6 +12,8 @@ import ./solver { Deduction }
 // A fresh case's number is short enough to pass on to a friend.
 const last_fresh_number = 999_999
 
+const max_hint_digits = 2
+
 // A command that's waiting for a singer's letter.
 pub type Command = cross_out_row | cross_out_column | mark_alto | accuse
 
@@ -20,12 +22,19 @@ pub type Mode =
   | playing
   | choosing(Command)
   | confirming_accusation(Singer)
+  | typing_hint_number(Text)  // the digits so far
   | choosing_grade
   | reading_help
   | confirming_quit
 
 // What the panel shows when there's no question.
-pub type Message = briefing | hint(Size) | out_of_hints | verdict(Singer, Verdict) | checked(Report)
+pub type Message =
+  | briefing
+  | hint(Size)
+  | out_of_hints
+  | no_such_hint
+  | verdict(Singer, Verdict)
+  | checked(Report)
 
 pub type App {
   pub readonly game: Game,
@@ -110,6 +119,7 @@ pub fn App.press(edit self, key: Key) {
     :playing => @play(key)
     :choosing(command) => if named_singer(key) is some(singer) { @carry_out(command, singer) }
     :confirming_accusation(singer) => if key is :char('y') | :enter { @accuse(singer) }
+    :typing_hint_number(digits) => @type_hint_number(digits, key)
     :choosing_grade => if named_grade(key) is some(grade) { self = App.new(grade, none, @numbers) }
     :reading_help => {}
     :confirming_quit => @has_quit = key is :char('y' | 'q')
@@ -142,6 +152,7 @@ fn App.play(edit self, key: Key) {
     }
     :char('[') => @turn_hint(-1)
     :char(']') => @turn_hint(1)
+    :char('#') => @mode = :typing_hint_number("")
     :char('!') => if not @game.is_solved() { @message = :checked(@game.check()) }
     :char('r') => if findings is not none { @game.go_back() }
     :char('n') => @mode = :choosing_grade
@@ -191,6 +202,18 @@ fn App.show_hint(edit self, at: Size) {
 fn App.turn_hint(edit self, step: Int) {
   wanted = if @message is :hint(at) { at + step } else { @game.hints_read.last() else return }
   if 0 <= wanted < @game.case.deductions.size { @show_hint(wanted) }
+}
+
+fn App.type_hint_number(edit self, digits: Str, key: Key) {
+  if key is :char(digit) and digit is '0'..='9' and digits.size < max_hint_digits {
+    @mode = :typing_hint_number("{digits}{digit}")
+  } else if key is :enter and digits.to_int() is some(number) {
+    if 1 <= number <= @game.case.deductions.size {
+      @show_hint(number - 1)
+    } else {
+      @message = :no_such_hint
+    }
+  }
 }
 
 pub fn App.shown_hint(self) -> read Deduction? {

@@ -19,6 +19,10 @@ pub fn paragraphs(state: App) -> List<Run> {
         heading("No more hints."),
         plain("Your tiles agree with every deduction. Press [ to look back over them."),
       ]
+      :no_such_hint => [
+        heading("No such hint."),
+        plain("This case has hints #1 to #{state.game.case.deductions.size}."),
+      ]
       :verdict(_, :unfinished) => [
         heading("Not yet."),
         plain("Place all nine singers before you accuse one."),
@@ -34,6 +38,8 @@ pub fn paragraphs(state: App) -> List<Run> {
     :choosing(command) => question(prompt(command), "Press a letter from a to i.")
     :confirming_accusation(singer) =>
       question("Accuse {wording.name(singer)}?", "Press y to point your baton.")
+    :typing_hint_number(digits) =>
+      question("Open hint #{digits}", "Type its number, and press Enter.")
     :choosing_grade => grade_menu(state.game)
     :confirming_quit => question("Quit, and lose this case?", "Press y to quit.")
   }

@@ -49,9 +49,9 @@ const help_text = """
     v, letter        mark a singer as an alto
     t, letter        accuse a singer of being the tenor
     ?                show the next hint. [ and ] turn back and forward
+    #, number, Enter open the hint with that number
     !                check your work. If it has slips, r goes back
-    u                undo
-    n, q             start a new case, or quit
+    u, n, q          undo, start a new case, or quit
 
   Press any key to go back.
   """

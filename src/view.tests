@@ -183,6 +183,9 @@ const questions = [
   ("v", "abcdefghiABCDEFGHI"),
   ("t", "abcdefghiABCDEFGHI"),
   ("tg", "y\r"),
+  ("#", "0123456789"),
+  ("#1", "0123456789\r"),
+  ("#12", "\r"),
   ("n", "123"),
   ("q", "yq"),
   ("k", ""),
@@ -211,7 +214,7 @@ test "any key that doesn't answer a question goes back" (key: tui.Key, mods: tui
   }
 }
 
-const all_keys = "abcdefghiABCDEFGHI123456789xu-|vtyk?[]!r\x1b\r\x7f"
+const all_keys = "abcdefghiABCDEFGHI123456789xu-|vtyk?[]!r#0\x1b\r\x7f"
 
 test "whatever is typed, the case can still be finished" (choices: List<u8>) {
   var keys = ""
@@ -436,4 +439,37 @@ test "r does nothing unless the panel reports slips" {
   expect screen_after("{before}r") == screen_after("{before}z")
   expect screen_after("2d!3r") == screen_after("2d3")
   expect screen_after("2c5Ava!r!1e") == screen_after("2c5Ava1e")
+}
+
+test "a hint is opened by its number, and the other hint keys go on from there" {
+  expect panel_after("#7\r").starts_with("Hint #7: direct reading Cal is at 2.")
+  expect screen_after(each("#7\r", "#07\r", "?#7\r", "2C!#7\rC5")) == screen_after("???????")
+  expect panel_after("#7\r]").starts_with("Hint #8:")
+  expect panel_after("#7\r[").starts_with("Hint #6:")
+  expect panel_after("#7\r]?").starts_with("Hint #1:")
+  expect panel_after("#1\r?").starts_with("Hint #2:")
+}
+
+test "the digits are shown as they're typed" {
+  digits = each("", "0", "1", "07", "16")
+  expect panel_after("#{digits}").starts_with("Open hint #{digits} Type")
+}
+
+test "each number opens its own hint and counts once, or has none and costs nothing" {
+  start = App.new(:easy, 1)
+  for number in 0..100 {
+    var state = copy start, session = ui.Session.new((80, 24))
+    session.send_keys("#{number}\r#{number.zero_pad(2)}\r")
+    words = panel_words(render(edit session, edit state).lines()[12..23])
+    exists = 1 <= number <= 16
+    expect words.starts_with(if exists { "Hint #{number}:" } else { "No such hint." })
+    expect state.game.hints_taken == if exists { 1 } else { 0 }
+  }
+}
+
+test "only the hints that were opened count, and none does once the case is solved" {
+  keys = "#7\r]?#17\r#0\r#3\x1b"
+  expect screen_after(keys) == screen_after("")
+  expect panel_after("{keys}{arrangement}tgy#2\r").starts_with("Hint #2:")
+  expect panel_after("{keys}{arrangement}tgy#2\r\x1b").contains("You took 3 hints,")
 }
