@@ -7,6 +7,7 @@ import ./game { Findings, Game, Report, Verdict, has_whole_answer, is_answer, is
 import ./generator
 import ./nine
 import ./reasoning { Grade }
+import ./slips { Entry }
 import ./solver { Deduction }
 
 // A fresh case's number is short enough to pass on to a friend.
@@ -35,6 +36,7 @@ pub type Message =
   | no_such_hint
   | verdict(Singer, Verdict)
   | checked(Report)
+  | oldest_slip(Findings)
 
 pub type App {
   pub readonly game: Game,
@@ -154,6 +156,7 @@ fn App.play(edit self, key: Key) {
     :char(']') => @turn_hint(1)
     :char('#') => @mode = :typing_hint_number("")
     :char('!') => if not @game.is_solved() { @message = :checked(@game.check()) }
+    :char('s') => if findings is some(shown) { @message = :oldest_slip(shown) }
     :char('r') => if findings is not none { @game.go_back() }
     :char('n') => @mode = :choosing_grade
     :char('k') | :function(1) => @mode = :reading_help
@@ -220,11 +223,15 @@ pub fn App.shown_hint(self) -> read Deduction? {
   if @message is :hint(at) { @game.case.deductions[at] } else { none }
 }
 
-pub fn App.is_showing_check(self) -> Bool { @message is :checked(_) }
+pub fn App.shown_slip(self) -> Entry? {
+  if @message is :oldest_slip(findings) { findings.oldest } else { none }
+}
+
+pub fn App.is_showing_check(self) -> Bool { @message is :checked(_) | :oldest_slip(_) }
 
 // Returns what the check on the screen found, if it reports any slips.
 fn App.shown_findings(self) -> Findings? {
-  if @message is :checked(:slips(findings)) { findings } else { none }
+  if @message is :checked(:slips(findings)) | :oldest_slip(findings) { findings } else { none }
 }
 
 // Two players have the same deductions, hints and tiles, but any pencil marks and any answers.

@@ -4,7 +4,7 @@ import ./casebook { Case }
 import ./choir { Lineup, Remark, Singer, is_true }
 import ./nine
 import ./reasoning { RemarkId }
-import ./slips
+import ./slips { Entry }
 import ./solver { Deduction }
 
 pub type Game {
@@ -33,6 +33,8 @@ pub type Report = nothing_to_check | no_slips | slips(Findings)
 pub data Findings {
   count: Size,
   moves_back: Size,  // how many undos it takes to reach a board with no slip
+  oldest: Entry,     // the slip that it takes the most undos to be rid of
+  hint: Size,        // the position of the first deduction that contradicts that slip
 }
 
 pub spec fn is_answer(case: Case, tiles: Tiles, accused: Singer) -> Bool {
@@ -87,9 +89,24 @@ pub fn Game.undo(edit self) {
 pub fn Game.check(self) -> Report {
   if @board == Board {} { return :nothing_to_check }
   found = slips.find(@board, @case.answer)
-  if found.is_empty() { return :no_slips }
 
-  :slips(Findings { count: found.size, moves_back: @history.size - @last_sound_board() })
+  // Of those that tie, this takes the first, which is the first alphabetically.
+  oldest = found.min_by(slip => @last_board_without(slip)) else return :no_slips
+  hint = @case.deductions.find_where(deduction => oldest.is_contradicted_by(deduction.step.fact))
+    else panic("the hints spell out the answer")
+
+  :slips(Findings {
+    count: found.size,
+    moves_back: @history.size - @last_sound_board(),
+    oldest,
+    hint,
+  })
+}
+
+// Returns the position in the history of the latest board that didn't have this entry.
+fn Game.last_board_without(self, entry: Entry) -> Size {
+  @history.find_last_where(earlier => not entry.is_on(earlier))
+    else panic("play starts from an empty board")
 }
 
 // Returns the position in the history of the latest board that had no slip.

@@ -34,6 +34,7 @@ pub fn paragraphs(state: App) -> List<Run> {
       ]
       :checked(:no_slips) => [heading("No slips."), plain("Your tiles and marks fit the answer.")]
       :checked(:slips(findings)) => slip_count(findings)
+      :oldest_slip(findings) => slip_page(findings)
     }
     :choosing(command) => question(prompt(command), "Press a letter from a to i.")
     :confirming_accusation(singer) =>
@@ -133,7 +134,21 @@ fn objection(game: Game, accused: Singer, id: RemarkId) -> List<Run> {
 }
 
 fn slip_count(findings: Findings) -> List<Run> {
-  [warning("{findings.count.with_noun("slip", "slips")}."), offer_to_go_back(findings)]
+  [
+    warning("{findings.count.with_noun("slip", "slips")}."),
+    plain("Press s to show {if findings.count == 1 { "it" } else { "the oldest" }}."),
+    offer_to_go_back(findings),
+  ]
+}
+
+fn slip_page(findings: Findings) -> List<Run> {
+  label = wording.hint_label(findings.hint)
+  [
+    warning(wording.deed(findings.oldest)),
+    plain("The first hint that contradicts this is {label}. To read it, type {label} and Enter."),
+    plain(""),
+    offer_to_go_back(findings),
+  ]
 }
 
 fn offer_to_go_back(findings: Findings) -> Run {

@@ -1,7 +1,6 @@
 // Draws the three steps, with the tiles and pencil marks on them and the waiting tiles below.
 import extra/tui { Frame, Style }
 import ./app { App }
-import ./board { Board }
 import ./choir { Spot }
 import ./wording
 
@@ -26,6 +25,7 @@ const faint = Style { dim: true }
 const wood = Style { color: :yellow, dim: true }
 const cursor_style = Style { color: :cyan, bold: true }
 const tile_style = Style { bold: true, reverse: true }
+pub const slip_style = Style { color: :red, bold: true, reverse: true }
 
 pub fn draw(edit frame: Frame, state: App) {
   for row, line in outline { frame.put(0, row, line, wood) }
@@ -52,7 +52,9 @@ fn draw_spot(edit frame: Frame, state: App, spot: Spot) {
 
   if state.game.board.tiles.singer_at(spot) is some(singer) {
     color: tui.Color = if state.game.unmasked == singer { :red } else { :usual }
-    frame.put(left + 3, top, " {wording.name(singer)} ", Style { ..tile_style, color })
+    is_slip = state.shown_slip() == :tile(singer, spot)
+    style = if is_slip { slip_style } else { Style { ..tile_style, color } }
+    frame.put(left + 3, top, " {wording.name(singer)} ", style)
   }
 
   // A hint stars the spots that it leaves for its singer.
@@ -60,16 +62,23 @@ fn draw_spot(edit frame: Frame, state: App, spot: Spot) {
     frame.put(left + 2, top, "*", Style { color: :yellow, bold: true })
   }
 
-  draw_pencil_marks(edit frame, left + 1, top + 1, state.game.board, spot)
+  // This picks out a slip even on a terminal that has no color.
+  if state.shown_slip() is some(:tile(_, slipped) | :cross_out(_, slipped)) and slipped == spot {
+    frame.put(left + 2, top, "!", Style { color: :red, bold: true })
+  }
+
+  draw_pencil_marks(edit frame, left + 1, top + 1, state, spot)
 }
 
 // A letter fades when a tile rules it out, and turns into a dot when the player crosses it out.
-fn draw_pencil_marks(edit frame: Frame, left: Int, row: Int, marked: Board, spot: Spot) {
+fn draw_pencil_marks(edit frame: Frame, left: Int, row: Int, state: App, spot: Spot) {
+  marked = state.game.board
   is_taken = marked.tiles.singer_at(spot) is not none
   for singer in 0..9 {
     letter = wording.initial(singer)
     if marked.pencil.excluded[singer].has(spot) {
-      frame.put(left + singer, row, "·", faint)
+      is_slip = state.shown_slip() == :cross_out(singer, spot)
+      frame.put(left + singer, row, "·", if is_slip { slip_style } else { faint })
     } else if is_taken or marked.tiles.spots[singer] is not none {
       frame.put(left + singer, row, letter.lower_ascii(), faint)
     } else {

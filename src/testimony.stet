@@ -3,6 +3,7 @@ import extra/tui { Frame, Style }
 import ./app { App }
 import ./choir { Singer }
 import ./reasoning { RemarkId }
+import ./risers { slip_style }
 import ./wording
 
 pub const height = 9
@@ -29,6 +30,8 @@ fn draw_name(edit frame: Frame, state: App, singer: Singer) {
   name = wording.name(singer)
   if state.game.unmasked == singer {
     frame.put(1, singer, "{name}!", Style { color: :red, bold: true })
+  } else if state.shown_slip() == :alto_mark(singer) {
+    frame.put(1, singer, name, slip_style)
   } else if state.game.is_solved() or state.game.board.pencil.altos.has(singer) {
     frame.put(1, singer, name, Style { color: :green })
   } else {

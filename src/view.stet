@@ -50,7 +50,7 @@ const help_text = """
     t, letter        accuse a singer of being the tenor
     ?                show the next hint. [ and ] turn back and forward
     #, number, Enter open the hint with that number
-    !                check your work. If it has slips, r goes back
+    !                check your work. Then s shows a slip, and r goes back
     u, n, q          undo, start a new case, or quit
 
   Press any key to go back.

@@ -214,7 +214,7 @@ test "any key that doesn't answer a question goes back" (key: tui.Key, mods: tui
   }
 }
 
-const all_keys = "abcdefghiABCDEFGHI123456789xu-|vtyk?[]!r#0\x1b\r\x7f"
+const all_keys = "abcdefghiABCDEFGHI123456789xu-|vtyk?[]!sr#0\x1b\r\x7f"
 
 test "whatever is typed, the case can still be finished" (choices: List<u8>) {
   var keys = ""
@@ -402,8 +402,9 @@ test "a check takes the place of a hint, which can be reopened" {
 
 test "the next key clears a check, and does its usual job" {
   before = each("", "2c5Ava", "2C")
+  check = each("!", "!s")
   key = each("1e", "u", "?", "n", "va", "k ", "\x1b", "\x1b[A", "\x1b[6~", "\x07", "\x1b[Z")
-  expect screen_after("{before}!{key}") == screen_after("{before}{key}")
+  expect screen_after("{before}{check}{key}") == screen_after("{before}{key}")
 }
 
 test "a solved case isn't checked, even if it has a wrong mark" {
@@ -434,10 +435,10 @@ test "going back is one move, and the earlier moves can still be undone" {
   expect screen_after("2C1e9A!r1e5c!r") == screen_after("1e5")
 }
 
-test "r does nothing unless the panel reports slips" {
+test "s and r do nothing unless the panel reports slips" {
   before = each("", "!", "2c5Ava!", "2d", "2d!3", "2d?", "2d!?", "2d!\x1b", "2d!\x1b[6~")
-  expect screen_after("{before}r") == screen_after("{before}z")
-  expect screen_after("2d!3r") == screen_after("2d3")
+  expect screen_after("{before}{each("s", "r")}") == screen_after("{before}z")
+  expect screen_after("2d!s3r") == screen_after("2d3")
   expect screen_after("2c5Ava!r!1e") == screen_after("2c5Ava1e")
 }
 
@@ -472,4 +473,64 @@ test "only the hints that were opened count, and none does once the case is solv
   expect screen_after(keys) == screen_after("")
   expect panel_after("{keys}{arrangement}tgy#2\r").starts_with("Hint #2:")
   expect panel_after("{keys}{arrangement}tgy#2\r\x1b").contains("You took 3 hints,")
+}
+
+// Each row has the keys, what the oldest slip was, and the first hint that contradicts it.
+const oldest_slips = [
+  ("2C1e9A!", "You crossed Cal out at 2.", 7),
+  ("1e5cvg!", "You put Cal's tile at 5.", 6),
+  ("1e5cvg!sx!", "You marked Gus as an alto.", 16),
+  ("2c1e2e!", "You put Cal's tile at 1.", 6),  // Eve and Cal traded places, so they tie.
+  ("2d!", "You put Dot's tile at 2.", 7),      // This hint puts Cal there.
+  ("vg5c!", "You marked Gus as an alto.", 16),
+  ("5cvg6c!", "You marked Gus as an alto.", 16),   // A tile that moves is a new slip.
+  ("2CvgCC!", "You marked Gus as an alto.", 16),   // So is a mark that's made again.
+  ("vg2C!ru!", "You marked Gus as an alto.", 16),  // Undo gives each slip its age back.
+]
+
+test "s says what the oldest slip was, and which hint contradicts it" {
+  (keys, deed, number) = each(oldest_slips)
+  expect panel_after(keys).contains("Press s to show")
+  expect panel_after("{keys}s")
+    .starts_with("{deed} The first hint that contradicts this is #{number}.")
+  expect screen_after("{keys}ss") == screen_after("{keys}s")
+}
+
+test "r is still offered once a slip is shown" {
+  (keys, count, moves, left) = each(
+    ("2C1e9A!", "1 slip.", "3 moves", "9"),
+    ("1e5cvg!", "2 slips.", "2 moves", "1e5"),
+    ("1e5cvg!sx!", "1 slip.", "3 moves", "1e5"),
+    ("2c1e2e!", "2 slips.", "1 move", "2c1e2"),
+  )
+
+  expect panel_after(keys).starts_with(count)
+  expect panel_after("{keys}{each("", "s")}").contains("Press r to go back {moves},")
+  expect screen_after("{keys}sr") == screen_after(left)
+}
+
+// Returns the column, the row and the text of all that's drawn as a slip.
+fn slips_drawn_after(keys: Str) -> List<(Int, Int, Text)> {
+  var state = App.new(:easy, 1)
+  var session = ui.Session.new((80, 24))
+  var drawn = List<(Int, Int, Text)>()
+  session.send_keys(keys)
+  for row, runs in draw(edit session, edit state).runs() {
+    var column = 0
+    for run in runs {
+      if run.style == risers.slip_style { drawn.push((column, row, run.text)) }
+      column += run.text.char_count()
+    }
+  }
+
+  drawn
+}
+
+test "only the slip that's shown stands out, and the cursor stays put" {
+  expect slips_drawn_after("5cvg2C!s") == [(17, 16, " Cal ")]
+  expect slips_drawn_after("2CA1C5cvg!s") == [(17, 14, "·")]
+  expect slips_drawn_after("vgva2C5c!s") == [(1, 8, "Gus")]
+  expect slips_drawn_after("5cvg2C{each("!", "!s1")}").is_empty()
+  expect screen_after("5c6!s").contains("│  4          5! Cal    [6        ] │")
+  expect screen_after("2C3!s").contains("│ 1          2!        [3        ]│")
 }

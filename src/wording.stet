@@ -3,6 +3,7 @@ import ./choir { Relation, Remark, Singer, Spot, Statement }
 import ./facts { Fact }
 import ./nine { Nine }
 import ./reasoning { RemarkId, Step }
+import ./slips { Entry }
 import ./solver { Deduction }
 
 // Each singer's initial is also their key.
@@ -50,6 +51,15 @@ fn sentence(statement: Statement, speaker: Singer?) -> Text {
 }
 
 pub fn quote(remark: Remark) -> Text { sentence(remark.statement, remark.speaker) }
+
+// Says what the player did.
+pub fn deed(entry: Entry) -> Text {
+  match entry {
+    :tile(singer, spot) => "You put {name(singer)}'s tile at {spot_label(spot)}."
+    :cross_out(singer, spot) => "You crossed {name(singer)} out at {spot_label(spot)}."
+    :alto_mark(singer) => "You marked {name(singer)} as an alto."
+  }
+}
 
 const areas: [(Nine, Str); 6] = [
   (nine.of([0, 1, 2]), "the back row"),
