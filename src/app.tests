@@ -45,10 +45,26 @@ test "q asks first if there's work to lose" {
 }
 
 test "a new case has the chosen grade and a clean board, and its number makes it again" {
-  state = after_typing("a?n2")
+  state = after_typing("a!?n2")
   expect state.game.case.grade() == :medium and state.game.board == Board {}
   expect state.game.hints_read.is_empty() and state.message == :briefing
+  expect state.game.checks_made == 0
   expect state.game.case.remarks == App.new(:medium, state.number).game.case.remarks
   expect after_typing("n2n2").number != state.number
   expect after_typing(each("an4", "an0", "ana")).game.board == after_typing("a").game.board
+}
+
+fn checks_after(keys: Str) -> Int { after_typing(keys).game.checks_made }
+
+test checks_after {
+  "!"        => 0
+  "2Cu!"     => 0
+  "2c!"      => 1
+  "2C!!"     => 1
+  "2C!ssr"   => 1
+  "2C!1eu!"  => 1  // The board is as it was.
+  "2C!r!u!"  => 1  // The check of the empty board didn't count, so it isn't the last.
+  "2C!1e!"   => 2
+  "2C!1e!u!" => 3  // Only the last check is remembered.
+  "2C!n12C!" => 1
 }

@@ -14,7 +14,9 @@ pub type Game {
   pub readonly hints_read: List<Size> = [],  // positions among the deductions, the latest last
   pub readonly hints_taken: Size = 0,        // how many were read before the case was solved
   pub readonly wrong_accusations: Size = 0,
-  pub readonly unmasked: Singer? = none,  // the tenor, once the case is solved
+  pub readonly checks_made: Size = 0,
+  pub readonly last_checked: Board = Board {},  // the board at the last check that counted
+  pub readonly unmasked: Singer? = none,        // the tenor, once the case is solved
 }
   // A case that's shown as solved has the right tenor and every tile in its place.
   claim if @unmasked is some(tenor) { is_answer(@case, @board.tiles, tenor) }
@@ -86,7 +88,17 @@ pub fn Game.undo(edit self) {
   if not @is_solved() and @history.pop() is some(earlier) { @board = earlier }
 }
 
-pub fn Game.check(self) -> Report {
+// A check counts, unless there's nothing to check or it repeats the last that counted.
+pub fn Game.check(edit self) -> Report {
+  if @board != Board {} and @board != @last_checked {
+    @checks_made += 1
+    @last_checked = @board
+  }
+
+  @report()
+}
+
+fn Game.report(self) -> Report {
   if @board == Board {} { return :nothing_to_check }
   found = slips.find(@board, @case.answer)
 

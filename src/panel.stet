@@ -101,7 +101,12 @@ fn packed(sentences: [Text]) -> List<Text> {
 
 fn finale(game: Game, tenor: Singer) -> List<Run> {
   hints = game.hints_taken.with_noun("hint", "hints")
-  slips = game.wrong_accusations.with_noun("wrong accusation", "wrong accusations")
+  misses = game.wrong_accusations.with_noun("wrong accusation", "wrong accusations")
+  var score = "You took {hints}, and made {misses}."
+  if game.checks_made > 0 {
+    score.add("\nYou checked your work {game.checks_made.with_noun("time", "times")}.")
+  }
+
   [
     Run {
       text: "♪ Solved! {wording.name(tenor)} is the tenor. ♪",
@@ -111,7 +116,7 @@ fn finale(game: Game, tenor: Singer) -> List<Run> {
       "{wording.name(tenor)} protests, a little too low, and is shown across the hall to the tenors."
     ),
     plain(""),
-    plain("You took {hints}, and made {slips}."),
+    plain(score),
     plain(""),
     aside("Press n for a new case."),
   ]

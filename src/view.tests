@@ -534,3 +534,15 @@ test "only the slip that's shown stands out, and the cursor stays put" {
   expect screen_after("5c6!s").contains("│  4          5! Cal    [6        ] │")
   expect screen_after("2C3!s").contains("│ 1          2!        [3        ]│")
 }
+
+test "the solved screen says how many checks counted" {
+  keys = "2C!!s#7\r!r4a7b2c6d1e8f3g9h5i!"
+  expect panel_after(keys).starts_with("No slips.") and screen_after(keys).contains(" Gus? ")
+  expect panel_after("{keys}tgy").ends_with(
+    "You took 1 hint, and made 0 wrong accusations. You checked your work 2 times. "
+      + "Press n for a new case."
+  )
+  expect screen_after("{keys}tgy!r#2\r\x1b") == screen_after("{keys}tgy")
+  expect panel_after("2C!{arrangement}tgy!").contains("You checked your work 1 time.")
+  expect not panel_after("!{arrangement}tgy!").contains("checked")
+}
