@@ -1,3 +1,6 @@
+import ./choir { Lineup }
+import ./model
+
 fn App.type_in(edit self, keys: Str) {
   for key in keys.chars { @press(:char(key)) }
 }
@@ -67,4 +70,90 @@ test checks_after {
   "2C!1e!"   => 2
   "2C!1e!u!" => 3  // Only the last check is remembered.
   "2C!n12C!" => 1
+}
+
+// Returns the board, and then the board after each press of u, until u does nothing.
+fn boards_by_undoing(take state: App) -> List<Board> {
+  var boards: List<Board> = [state.game.board]
+  loop {
+    state.type_in("u")
+    if state.game.board == boards.last() { return boards }
+    boards.push(state.game.board)
+  }
+}
+
+// Returns what a check should find, given the boards that undoing reaches.
+fn expected_report(state: App, boards: [Board], answer: Lineup) -> Report {
+  if boards[0] == Board {} { return :nothing_to_check }
+  slips_after = boards.map(board => model.slips_on(board, answer))
+  var lasting = copy slips_after[0]
+  if lasting.is_empty() { return :no_slips }
+
+  for later in slips_after {
+    if lasting.any(slip => later.has(slip)) {
+      lasting.retain(slip => later.has(slip))
+    } else {
+      break
+    }
+  }
+
+  :slips(Findings {
+    count: slips_after[0].size,
+    moves_back: slips_after.find_where(left => left.is_empty())
+      else panic("a slip can't be undone"),
+    oldest: lasting[0],
+    hint: state.game.case.deductions.find_where(deduction => {
+      model.contradicts(deduction.step.fact, lasting[0])
+    }) else panic("no hint contradicts it"),
+  })
+}
+
+// Returns the keys for a move. Tiles are often right, so that slips come and go.
+fn random_move(edit rng: Rng, answer: Lineup) -> Text {
+  singer = rng.below(9)
+  (spot, letter) = (rng.between(1, 9), "{Char(u8('a' + singer))}")
+  moves = [
+    "{answer.spots[singer] + 1}{letter}",
+    "{answer.spots[singer] + 1}{letter}",
+    "{spot}{letter}",
+    "{spot}{letter.upper_ascii()}",
+    "{spot}-{letter}",
+    "{spot}|{letter}",
+    "v{letter}",
+    "{spot}x",
+    "u",
+    "?",
+  ]
+
+  moves[rng.below(moves.size)]
+}
+
+test "checking, showing and going back agree with a player who presses u and looks" {
+  set_time_limit(120s)
+  seed = each(0..4)
+  var rng = random.new(seed), state = App.new(each(Grade.all), seed)
+  [answer] = model.lineups(state.game.case.remarks, [], 2) else panic("it hasn't just one answer")
+  var counted = List<Board>(), returns = 0
+  for _ in 0..80 {
+    for _ in 0..rng.below(4) { state.type_in(random_move(edit rng, answer)) }
+    (boards, hints) = (boards_by_undoing(state), copy state.game.hints_read)
+    report = expected_report(state, boards, answer)
+    if report is not :nothing_to_check and counted.last() != boards[0] { counted.push(boards[0]) }
+
+    state.type_in("!")
+    expect state.message == :checked(report)
+    if report is :slips(findings) {
+      state.type_in("s")
+      expect state.shown_slip() == findings.oldest and boards_by_undoing(state) == boards
+      if rng.chance(0.2) {
+        state.type_in("r")
+        expect boards_by_undoing(state) == [boards[findings.moves_back]] + boards
+        returns += 1
+      }
+    }
+
+    expect state.game.checks_made == counted.size and state.game.hints_read == hints
+  }
+
+  expect returns > 0
 }

@@ -1,7 +1,9 @@
 // A slow, plain model of the puzzle, for the tests of other modules. It shares the program's types,
 // but none of its logic.
+import ./board { Board }
 import ./choir { Lineup, Remark, Singer, Statement }
 import ./facts { Fact }
+import ./slips { Entry }
 
 const heights = [3, 3, 3, 2, 2, 2, 1, 1, 1]
 const columns = [1, 2, 3, 1, 2, 3, 1, 2, 3]
@@ -61,5 +63,33 @@ fn extend(
     spots.push(spot)
     extend(remarks, known, tenor, limit, edit spots, edit found)
     _ = spots.pop()
+  }
+}
+
+// Returns each tile and mark that rules out the answer, alphabetically by singer.
+pub fn slips_on(board: Board, answer: Lineup) -> List<Entry> {
+  var found = List<Entry>()
+  for singer in 0..9 {
+    for spot in 0..9 {
+      is_theirs = answer.spots[singer] == spot
+      if board.tiles.spots[singer] == spot and not is_theirs { found.push(:tile(singer, spot)) }
+      if board.pencil.excluded[singer].has(spot) and is_theirs {
+        found.push(:cross_out(singer, spot))
+      }
+    }
+
+    if board.pencil.altos.has(singer) and answer.tenor == singer { found.push(:alto_mark(singer)) }
+  }
+
+  found
+}
+
+pub fn contradicts(conclusion: Fact, slip: Entry) -> Bool {
+  match (conclusion, slip) {
+    (:stands(who, spots), :tile(singer, spot)) =>
+      (who == singer and not spots.list().has(spot)) or (who != singer and spots.list() == [spot])
+    (:stands(who, spots), :cross_out(singer, spot)) => who == singer and spots.list() == [spot]
+    (:tenor_among(singers), :alto_mark(singer)) => singers.list() == [singer]
+    else => false
   }
 }
