@@ -62,6 +62,11 @@ spec fn starts_new_case(mode: Mode, key: Key) -> Bool {
   mode is :choosing_grade and key is :char('1' | '2' | '3')
 }
 
+spec fn asks_for_hint(mode: Mode, key: Key) -> Bool {
+  (mode is :playing and key is :char('?' | '[' | ']'))
+    or (mode is :typing_hint_number(_) and key is :enter)
+}
+
 pub fn App.press(edit self, key: Key) {
   // Only choosing a grade replaces the case, and the new one starts afresh.
   claim if starts_new_case(old @mode, key) {
@@ -74,8 +79,8 @@ pub fn App.press(edit self, key: Key) {
     identical(@game.case, old @game.case)
   }
 
-  // Only the hint keys use up a hint or bring one up, so making a pencil mark never does.
-  claim if key is not :char('?' | '[' | ']') and not starts_new_case(old @mode, key) {
+  // Only the hint keys use up a hint or bring one up, so a pencil mark, !, s or r never does.
+  claim if not asks_for_hint(old @mode, key) and not starts_new_case(old @mode, key) {
     @game.hints_read == old @game.hints_read
       and if @message is :hint(_) { @message == old @message }
   }
@@ -236,20 +241,39 @@ fn App.shown_findings(self) -> Findings? {
 
 // Two players have the same deductions, hints and tiles, but any pencil marks and any answers.
 // Whatever key they both press, they're shown the same hint. What the next key acts on stays alike
-// too, except that undo may take back a pencil mark, and q asks before it loses one.
+// too, except that undo may take back a pencil mark, and q asks before it loses one. A check
+// does look at the marks and the answer, so its result may differ, and so may where r goes back to.
 pub fn keys_ignore_pencil_and_answer(edit a: App, edit b: App, key: Key) -> ProofOnly<Bool> {
   proved require a.game.case.deductions == b.game.case.deductions
   proved require a.game.hints_read == b.game.hints_read, a.game.board.tiles == b.game.board.tiles
   proved require a.game.is_solved() == b.game.is_solved()
-  proved require a.cursor == b.cursor, a.mode == b.mode, a.message == b.message
+  proved require a.cursor == b.cursor, a.mode == b.mode
+  proved require a.message == b.message or (a.is_showing_check() and b.is_showing_check())
   claim result
 
+  spec mode = a.mode
+  follows_check = a.mode is :playing and a.is_showing_check()
   a.press(key)
   b.press(key)
+  prove a.game.hints_read == b.game.hints_read by { cases mode }
+  prove if key is not :char('u' | 'r') { a.game.board.tiles == b.game.board.tiles } by {
+    cases mode
+    cases key is :char('a'..='i')
+  }
+
+  prove if key is :char('r') and not follows_check { a.game.board.tiles == b.game.board.tiles }
   proof_only(
-    (a.message == b.message or (a.message is :verdict(_, _) and b.message is :verdict(_, _)))
+    (a.message == b.message
+        or (a.message is :verdict(_, _) and b.message is :verdict(_, _))
+        or (a.is_showing_check() and b.is_showing_check())
+        or (follows_check
+          and key is :char('s')
+          and a.message is not :hint(_)
+          and b.message is not :hint(_)))
       and a.game.hints_read == b.game.hints_read
-      and (a.game.board.tiles == b.game.board.tiles or key is :char('u'))
+      and (a.game.board.tiles == b.game.board.tiles
+        or key is :char('u')
+        or (follows_check and key is :char('r')))
       and a.cursor == b.cursor
       and (a.mode == b.mode or key is :char('q')),
   )
