@@ -3,7 +3,10 @@ import random { Rng }
 import extra/tui { Key }
 import ./board { Board }
 import ./choir { Singer, Spot }
-import ./game { Findings, Game, Report, Verdict, has_whole_answer, is_answer, is_fair_verdict }
+import ./game {
+  Findings, Game, Report, Verdict, are_fair_findings, has_whole_answer, is_answer, is_fair_report,
+  is_fair_verdict,
+}
 import ./generator
 import ./nine
 import ./reasoning { Grade }
@@ -49,6 +52,11 @@ pub type App {
 }
   // The hint on the screen is on record as the latest that was read.
   claim if @message is :hint(at) { @game.hints_read.last() == at }
+  // A check on the screen is true of the board as it stands.
+  claim if @message is :checked(report) { is_fair_report(@game, report) }
+  claim if @message is :oldest_slip(findings) { are_fair_findings(@game, findings) }
+  // No check stays up behind a question, or once the case is solved.
+  claim if @message is :checked(_) | :oldest_slip(_) { @mode is :playing and not @game.is_solved() }
   // Nobody is accused once the case is solved.
   claim if @game.is_solved() { @mode is not :choosing(:accuse) | :confirming_accusation(_) }
 
@@ -73,6 +81,8 @@ pub fn App.press(edit self, key: Key) {
     @game.board == Board {}
       and @game.hints_read.is_empty()
       and @game.wrong_accusations == 0
+      and @game.checks_made == 0
+      and @game.last_checked == Board {}
       and @game.unmasked is none
       and @message is :briefing
   } else {
@@ -88,6 +98,22 @@ pub fn App.press(edit self, key: Key) {
   // Asking for a hint brings one up, unless the player has the whole answer already.
   claim if old @mode is :playing and key is :char('?') {
     @message is :hint(_) or has_whole_answer(@game)
+  }
+
+  // ! checks an unsolved case, and that counts unless the board is empty or was the last to count.
+  // No other key counts as a check.
+  claim if old @mode is :playing and key is :char('!') and not (old @game).is_solved() {
+    is_counted = @game.board != Board {} and @game.board != old @game.last_checked
+    @message is :checked(_)
+      and @game.checks_made - old @game.checks_made == (if is_counted { 1 } else { 0 })
+      and @game.last_checked == if is_counted { @game.board } else { old @game.last_checked }
+  } else if not starts_new_case(old @mode, key) {
+    @game.checks_made == old @game.checks_made and @game.last_checked == old @game.last_checked
+  }
+
+  // Checking and showing a slip leave the board, the undos and the cursor as they were.
+  claim if key is :char('!' | 's') {
+    @game.board == old @game.board and @game.history == old @game.history and @cursor == old @cursor
   }
 
   // A confirmed accusation gets a fair verdict, and counts once if it's wrong. No other key counts.
@@ -118,6 +144,7 @@ pub fn App.press(edit self, key: Key) {
   claim if (old @game).is_solved() and not starts_new_case(old @mode, key) {
     @game.board == old @game.board
       and @game.hints_taken == old @game.hints_taken
+      and @game.checks_made == old @game.checks_made
       and @game.wrong_accusations == old @game.wrong_accusations
   }
 
@@ -134,6 +161,8 @@ pub fn App.press(edit self, key: Key) {
 }
 
 fn App.play(edit self, key: Key) {
+  proved require @mode is :playing
+
   findings = @shown_findings()
 
   // A hint stays up while the player acts on it. Other messages are about the board as it was.
@@ -183,6 +212,7 @@ fn App.play(edit self, key: Key) {
 
 fn App.carry_out(edit self, command: Command, singer: Singer) {
   proved require command is not :accuse or not @game.is_solved()
+  proved require not @is_showing_check()
 
   row = nine.matching(spot => spot / 3 == @cursor / 3)
   column = nine.matching(spot => spot % 3 == @cursor % 3)
@@ -213,6 +243,8 @@ fn App.turn_hint(edit self, step: Int) {
 }
 
 fn App.type_hint_number(edit self, digits: Str, key: Key) {
+  proved require not @is_showing_check()
+
   if key is :char(digit) and digit is '0'..='9' and digits.size < max_hint_digits {
     @mode = :typing_hint_number("{digits}{digit}")
   } else if key is :enter and digits.to_int() is some(number) {

@@ -4,13 +4,13 @@ import ./casebook { Case }
 import ./choir { Lineup, Remark, Singer, is_true }
 import ./nine
 import ./reasoning { RemarkId }
-import ./slips { Entry }
+import ./slips { Entry, is_slip, slip_count }
 import ./solver { Deduction }
 
 pub type Game {
   pub readonly case: Case,
   pub readonly board: Board = Board {},
-  history: List<Board> = [],
+  pub readonly history: List<Board> = [],    // the boards that undo returns to, the latest last
   pub readonly hints_read: List<Size> = [],  // positions among the deductions, the latest last
   pub readonly hints_taken: Size = 0,        // how many were read before the case was solved
   pub readonly wrong_accusations: Size = 0,
@@ -20,6 +20,8 @@ pub type Game {
 }
   // A case that's shown as solved has the right tenor and every tile in its place.
   claim if @unmasked is some(tenor) { is_answer(@case, @board.tiles, tenor) }
+  // Undo can go all the way back to an empty board.
+  claim if @history.is_empty() { @board == Board {} } else { @history[0] == Board {} }
   // A hint counts once, however often it's read.
   claim every at in @hints_read { @hints_read.count(other => other == at) == 1 }
   claim if @unmasked is none { @hints_taken == @hints_read.size }
@@ -62,6 +64,34 @@ pub spec fn is_fair_verdict(case: Case, tiles: Tiles, accused: Singer, verdict: 
     }
 }
 
+// A check has nothing to check only on an empty board, and otherwise finds slips if there are any.
+pub spec fn is_fair_report(game: Game, report: Report) -> Bool {
+  match report {
+    :nothing_to_check => game.board == Board {}
+    :no_slips => game.board != Board {} and slip_count(game.board, game.case.answer) == 0
+    :slips(findings) => are_fair_findings(game, findings)
+  }
+}
+
+// Every slip is counted, and the way back is to the latest board without one. The slip that's
+// picked is a real one, and its hint is the first that contradicts it.
+pub spec fn are_fair_findings(game: Game, findings: Findings) -> Bool {
+  (answer, deductions) = (game.case.answer, game.case.deductions)
+  sound = game.history.size - findings.moves_back
+  findings.count == slip_count(game.board, answer)
+    and findings.count > 0
+    and 0 <= sound < game.history.size
+    and slip_count(game.history[sound], answer) == 0
+    and (every later in sound + 1..game.history.size {
+      slip_count(game.history[later], answer) > 0
+    })
+    and is_slip(game.board, answer, findings.oldest)
+    and findings.hint < deductions.size
+    and every at in 0..=findings.hint {
+      findings.oldest.is_contradicted_by(deductions[at].step.fact) == (at == findings.hint)
+    }
+}
+
 // Every tile is right, and the hint that names the tenor has been read.
 pub spec fn has_whole_answer(game: Game) -> Bool {
   tenor = game.case.answer.tenor
@@ -90,6 +120,8 @@ pub fn Game.undo(edit self) {
 
 // A check counts, unless there's nothing to check or it repeats the last that counted.
 pub fn Game.check(edit self) -> Report {
+  claim is_fair_report(self, result)
+
   if @board != Board {} and @board != @last_checked {
     @checks_made += 1
     @last_checked = @board
@@ -99,6 +131,8 @@ pub fn Game.check(edit self) -> Report {
 }
 
 fn Game.report(self) -> Report {
+  claim is_fair_report(self, result)
+
   if @board == Board {} { return :nothing_to_check }
   found = slips.find(@board, @case.answer)
 
@@ -123,6 +157,9 @@ fn Game.last_board_without(self, entry: Entry) -> Size {
 
 // Returns the position in the history of the latest board that had no slip.
 fn Game.last_sound_board(self) -> Size {
+  claim result < @history.size and slip_count(@history[result], @case.answer) == 0
+  claim every later in result + 1..@history.size { slip_count(@history[later], @case.answer) > 0 }
+
   @history.find_last_where(earlier => slips.find(earlier, @case.answer).is_empty())
     else panic("play starts from an empty board")
 }
