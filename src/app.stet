@@ -10,7 +10,7 @@ import ./game {
 import ./generator
 import ./nine
 import ./reasoning { Grade }
-import ./slips { Entry }
+import ./slips { Entry, slip_count }
 import ./solver { Deduction }
 
 // A fresh case's number is short enough to pass on to a friend.
@@ -75,6 +75,13 @@ spec fn asks_for_hint(mode: Mode, key: Key) -> Bool {
     or (mode is :typing_hint_number(_) and key is :enter)
 }
 
+spec fn undoes_move(state: App, key: Key) -> Bool {
+  state.mode is :playing
+    and key is :char('u')
+    and not state.game.is_solved()
+    and not state.game.history.is_empty()
+}
+
 pub fn App.press(edit self, key: Key) {
   // Only choosing a grade replaces the case, and the new one starts afresh.
   claim if starts_new_case(old @mode, key) {
@@ -114,6 +121,42 @@ pub fn App.press(edit self, key: Key) {
   // Checking and showing a slip leave the board, the undos and the cursor as they were.
   claim if key is :char('!' | 's') {
     @game.board == old @game.board and @game.history == old @game.history and @cursor == old @cursor
+  }
+
+  // s shows the slip that the check found. r goes back as many moves as it offered, to a board with
+  // no slip. At other times, r leaves the board alone.
+  claim if old @message is :checked(:slips(findings)) | :oldest_slip(findings) {
+    (if key is :char('s') { @message == :oldest_slip(findings) })
+      and if key is :char('r') {
+        @game.board == (old @game.history)[old @game.history.size - findings.moves_back]
+          and @game.board != old @game.board
+          and slip_count(@game.board, @game.case.answer) == 0
+      }
+  } else if key is :char('r') {
+    @game.board == old @game.board
+  }
+
+  // Any change to the board is one move, and u takes back the latest. So the history has only
+  // boards that the player really had, and one u reverses going back.
+  claim if starts_new_case(old @mode, key) {
+    @game.history.is_empty()
+  } else if undoes_move(old self, key) {
+    old @game.history == @game.history + [@game.board]
+  } else if @game.board == old @game.board {
+    @game.history == old @game.history
+  } else {
+    @game.history == old @game.history + [old @game.board]
+  }
+
+  // A hint's number opens that hint and no other. Any other number costs nothing.
+  claim if old @mode is :typing_hint_number(digits) and key is :enter {
+    if digits.to_int() is some(number) and 1 <= number <= @game.case.deductions.size {
+      (@message is :hint(at) and at == number - 1) and every other: Size {
+        @game.hints_read.has(other) == (other == number - 1 or (old @game.hints_read).has(other))
+      }
+    } else {
+      @game.hints_read == old @game.hints_read
+    }
   }
 
   // A confirmed accusation gets a fair verdict, and counts once if it's wrong. No other key counts.

@@ -164,8 +164,10 @@ fn Game.last_sound_board(self) -> Size {
     else panic("play starts from an empty board")
 }
 
-// Restores the latest board that had no slip, as one more move. The board has to have a slip now.
+// Restores the latest board that had no slip, as one more move.
 pub fn Game.go_back(edit self) {
+  proved require slip_count(@board, @case.answer) > 0
+
   sound = @history[@last_sound_board()]
   @change_board((edit board) => board = sound)
 }
