@@ -4,7 +4,7 @@ import ./casebook { Case }
 import ./choir { Lineup, Remark, Singer, is_true }
 import ./nine
 import ./reasoning { RemarkId }
-import ./slips { Entry, is_slip, slip_count }
+import ./slips { Entry, has_entry, is_slip, slip_count }
 import ./solver { Deduction }
 
 pub type Game {
@@ -74,7 +74,7 @@ pub spec fn is_fair_report(game: Game, report: Report) -> Bool {
 }
 
 // Every slip is counted, and the way back is to the latest board without one. The slip that's
-// picked is a real one, and its hint is the first that contradicts it.
+// picked is the oldest, and its hint is the first that contradicts it.
 pub spec fn are_fair_findings(game: Game, findings: Findings) -> Bool {
   (answer, deductions) = (game.case.answer, game.case.deductions)
   sound = game.history.size - findings.moves_back
@@ -86,10 +86,27 @@ pub spec fn are_fair_findings(game: Game, findings: Findings) -> Bool {
       slip_count(game.history[later], answer) > 0
     })
     and is_slip(game.board, answer, findings.oldest)
+    and is_oldest(game, findings.oldest)
     and findings.hint < deductions.size
     and every at in 0..=findings.hint {
       findings.oldest.is_contradicted_by(deductions[at].step.fact) == (at == findings.hint)
     }
+}
+
+// No slip would outlast this one, however many times the player pressed undo.
+spec fn is_oldest(game: Game, slip: Entry) -> Bool {
+  every other: Entry {
+    every start in 0..game.history.size {
+      if is_slip(game.board, game.case.answer, other) and has_lasted(game, other, start) {
+        has_lasted(game, slip, start)
+      }
+    }
+  }
+}
+
+// The entry is on every board in the history from this position on.
+spec fn has_lasted(game: Game, entry: Entry, start: Size) -> Bool {
+  every at in start..game.history.size { has_entry(game.history[at], entry) }
 }
 
 // Every tile is right, and the hint that names the tenor has been read.
@@ -151,6 +168,9 @@ fn Game.report(self) -> Report {
 
 // Returns the position in the history of the latest board that didn't have this entry.
 fn Game.last_board_without(self, entry: Entry) -> Size {
+  claim result < @history.size and not has_entry(@history[result], entry)
+  claim has_lasted(self, entry, result + 1)
+
   @history.find_last_where(earlier => not entry.is_on(earlier))
     else panic("play starts from an empty board")
 }
