@@ -1,5 +1,5 @@
 // Plays whole cases in the built program, PROGRAM, on a terminal of its own. It knows nothing but
-// what the hints on the screen say.
+// what the screen says.
 import exec
 import net
 import settings
@@ -52,6 +52,23 @@ fn play_case(terminal: net.Conn, edit screen: tui.Pane) {
   wait_for(terminal, edit screen, "Solved!")
 }
 
+// Crosses Ada out everywhere, which has to make one slip, and goes back to before it from 5,000
+// moves later.
+fn mend_slip(terminal: net.Conn, edit screen: tui.Pane) {
+  terminal.add("1-a4-a7-a".bytes)
+  for _ in 0..50 {
+    terminal.add("{"bx".repeat(50)}!".bytes)
+    wait_for(terminal, edit screen, "1 slip.")
+    terminal.add("s".bytes)
+    wait_for(terminal, edit screen, "You crossed Ada out at")
+  }
+
+  // Which of the three rows had the slip depends on the case.
+  wait_for(terminal, edit screen, "go back 5,00")
+  terminal.add("r#2\r".bytes)
+  wait_for(terminal, edit screen, "Hint #2:")
+}
+
 fn main() {
   program = settings.program("PROGRAM") else panic("PROGRAM isn't set")
   options = exec.Start {
@@ -66,7 +83,9 @@ fn main() {
   terminal = Exec.stream(child, :input) else panic("it has no terminal")
   var screen = tui.Pane.new(80, 24, 0)
   wait_for(terminal, edit screen, "easy case")
+  mend_slip(terminal, edit screen)
   play_case(terminal, edit screen)
+  wait_for(terminal, edit screen, "You checked your work 1 time.")
 
   // A failure prints the screen, which has the fresh case's number.
   for _ in 0..20 {
