@@ -32,11 +32,18 @@ It needs a terminal of at least 80 by 24. In a smaller one, the game waits and t
 | `v`, then a letter | Marks a singer as an alto |
 | `t`, then a letter and `y` | Accuses a singer |
 | `?` | Shows the next hint. `[` and `]` turn back and forward, PgDn scrolls and Esc closes it |
+| `#`, a number and Enter | Opens the hint with that number |
+| `!` | Checks your work, and says how many slips it has |
+| `s`, after a check | Shows the oldest slip, and the number of the first hint that contradicts it |
+| `r`, after a check | Goes back to your last board without a slip. One `u` reverses that |
 | `u`, `n`, `k`, `q` | Undo, new case, help, quit |
 
 *Beside* is next to each other in a row, and *just left of* adds the side, as the screen shows it.
 *Directly behind* is the same column, one row back. *Somewhere below* is any lower row, in any
 column. A ✓ or ✗ says whether a remark is true of your tiles as they stand.
+
+A *slip* is a tile on the wrong spot, a singer crossed out at their own spot, or the tenor marked as
+an alto. The solved screen says how many times you checked. `s` and `r` are free.
 
 ## Grades
 A case has the easiest grade whose kinds of reasoning can finish it. Remarks are only weighed
@@ -78,8 +85,17 @@ as "A1 and B1 can't both be true".
   that it doesn't fit.
 - Two players who have the same deductions, hints and tiles get the same hint from the same key,
   whatever their pencil marks and whatever the answer. The panel's words for it don't depend on the
-  board, and only `?`, `[` and `]` open a hint. (Undo takes back marks as well as tiles, so marks
-  can change which tiles it leaves.)
+  board, and only `?`, `[`, `]` and Enter after `#` open a hint. (Marks can change which tiles `u`
+  leaves, and both marks and the answer can change which `r` does.)
+- Entering a hint's number opens that hint and counts no other. A number with no hint costs nothing.
+- A check counts exactly the tiles and marks that rule out the answer, on the board as it stands. It
+  adds one to the score, unless the board is empty or is as it was at the last check that did.
+- `s` picks a slip that no other would outlast under `u`. Its hint is the first that passes a test
+  of contradiction, and any conclusion that passes does rule the slip out. That the test passes all
+  the conclusions that it should is only tested.
+- `r` goes back as many moves as it offered, to the latest board without a slip that `u` would
+  reach. You really had that board, one `u` reverses going back, and the earlier moves are kept.
+- Checking, showing a slip and going back never open or count a hint, change the case or solve it.
 - The hints don't run out until every tile is right and you've opened one that names the tenor. Each
   counts once.
 - No two tiles share a spot, and a tile that's put on a taken spot trades places with the one there.
@@ -97,8 +113,10 @@ the hints isn't given the answer.
   the kind in its title, and gets stuck a grade down.
 - The English. On sample cases that have every kind of reasoning, a test reads the remarks and hints
   back from the screen, and checks each sentence.
-- The rest of the keys and the screen: which singer a letter means, the order of hints, and how the
-  tiles, ticks and stars are drawn.
+- The rest of the keys and the screen: which singer a letter means, typing a hint's digits, the
+  order of hints, and how the tiles, ticks, stars and slips are drawn and worded.
+- That slips of the same age go alphabetically, and that a check never panics. On random play, checks
+  have to agree with a model that presses `u` and looks.
 - That the tenor and the altos use the same forms of remark.
 - That making a case succeeds promptly. A hard one typically takes a tenth of a second.
 
@@ -108,7 +126,8 @@ All of it is in src/.
 - knowledge, reasoning and solver work through a case as a person would. casebook and argument have
   the checker go over their work, and generator draws remarks until they make a case of the right
   grade.
-- board and game have the player's side, app has the keys, and wording has the English.
+- board and game have the player's side, and slips compares a board with the answer. app has the
+  keys, and wording has the English.
 - view lays out testimony, risers and panel.
 - The tests' own helpers are model (the rules), notepad (the kinds of reasoning) and reader (the
   English). They're kept apart from the code that they check.
