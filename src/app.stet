@@ -326,17 +326,10 @@ pub fn keys_ignore_pencil_and_answer(edit a: App, edit b: App, key: Key) -> Proo
   proved require a.message == b.message or (a.is_showing_check() and b.is_showing_check())
   claim result
 
-  spec mode = a.mode
   follows_check = a.mode is :playing and a.is_showing_check()
   a.press(key)
   b.press(key)
-  prove a.game.hints_read == b.game.hints_read by { cases mode }
-  prove if key is not :char('u' | 'r') { a.game.board.tiles == b.game.board.tiles } by {
-    cases mode
-    cases key is :char('a'..='i')
-  }
 
-  prove if key is :char('r') and not follows_check { a.game.board.tiles == b.game.board.tiles }
   proof_only(
     (a.message == b.message
         or (a.message is :verdict(_, _) and b.message is :verdict(_, _))

@@ -83,7 +83,6 @@ pub fn find(board: Board, answer: Lineup) -> List<Entry> {
 
   var found = List<Entry>()
   for singer in 0..9 {
-    invariant found.size == range_list(0, singer).sum(done => slips_about(board, answer, done))
     invariant every entry: Entry {
       found.has(entry) == (singer_of(entry) < singer and is_slip(board, answer, entry))
     }
