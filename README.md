@@ -90,9 +90,8 @@ as "A1 and B1 can't both be true".
 - Entering a hint's number opens that hint and counts no other. A number with no hint costs nothing.
 - A check counts exactly the tiles and marks that rule out the answer, on the board as it stands. It
   adds one to the score, unless the board is empty or is as it was at the last check that did.
-- `s` picks a slip that no other would outlast under `u`. Its hint is the first that passes a test
-  of contradiction, and any conclusion that passes does rule the slip out. That the test passes all
-  the conclusions that it should is only tested.
+- `s` picks a slip that no other would outlast under `u`, and points to a hint whose conclusion
+  contradicts it. That no earlier hint does is only tested.
 - `r` goes back as many moves as it offered, to the latest board without a slip that `u` would
   reach. You really had that board, one `u` reverses going back, and the earlier moves are kept.
 - Checking, showing a slip and going back never open or count a hint, change the case or solve it.
@@ -115,8 +114,8 @@ the hints isn't given the answer.
   back from the screen, and checks each sentence.
 - The rest of the keys and the screen: which singer a letter means, typing a hint's digits, the
   order of hints, and how the tiles, ticks, stars and slips are drawn and worded.
-- That slips of the same age go alphabetically, and that a check never panics. On random play, checks
-  have to agree with a model that presses `u` and looks.
+- That slips of the same age go alphabetically, and that a check never panics. On random play,
+  checks have to agree with a model that presses `u` and looks.
 - That the tenor and the altos use the same forms of remark.
 - That making a case succeeds promptly. A hard one typically takes a tenth of a second.
 
