@@ -1,8 +1,9 @@
 # Notes
 
 ## Open questions about the spec
-- **Should `q` ask once `r` has emptied the board?** It goes by the board as it stands, so it quits
-  at once, though `u` could still have brought the work back.
+- **Should a check count a tenor mark on the wrong singer?** The ticket for `T` doesn't say, and the
+  mark may be only a suspicion. It counts as a slip, since it rules out the answer (rule 8). So a
+  check also tells you whether the singer you've marked is the tenor, as it does for an alto mark.
 
 ## Rules that must always hold
 1. Exactly one arrangement and one tenor fit the remarks of my case.
@@ -17,11 +18,19 @@
 9. Going back leaves a board that I really had, with no slip, and one undo reverses it.
 10. Checking, showing a slip and going back never open, count or reword a hint, and never solve a
     case.
+11. At most one singer is pencilled in as the tenor, and nobody is marked as both tenor and alto.
+12. Pencilling in a tenor never accuses anyone, moves a tile or changes which hint I get.
+13. A hint looks the same whatever the hidden answer is.
 
 ## Other rules
 - An accusation needs all nine tiles. A wrong one is counted, and is answered with the first remark
   that it doesn't fit, and play goes on. Once a case is solved, its board can't change.
 - A tile that's put on a taken spot trades places with the one there.
+- `T` and a letter pencils that singer in as the tenor, or rubs the mark out, as one move. Marking
+  another singer moves the mark. A singer's tenor and alto marks replace each other, and rubbing one
+  out doesn't bring the other back.
+- The marked singer has a ♪ in the list, and their ✗ is green and their ✓ is red. Once a case is
+  solved, the list shows none of that, and `T` does nothing.
 - `?` shows the first deduction that hasn't been read and that the tiles don't already agree with.
   When all have been, it returns to the first that a tile still has to follow. Tiles only choose
   which hint is shown, and are never part of its argument.
@@ -31,16 +40,18 @@
   includes a third digit, Backspace, and Enter before a digit.
 - Each deduction that's opened counts as one hint, however often it's read. Once a case is
   solved, its hints can still be read, and they no longer count.
-- A slip is a tile on a spot that isn't its singer's, a singer crossed out at their own spot, or the
-  tenor marked as an alto. `!` says how many there are, in place of any hint, or "Nothing to check"
-  if the board is empty. Once a case is solved, `!` does nothing.
+- A slip is a tile on a spot that isn't its singer's, a singer crossed out at their own spot, the
+  tenor marked as an alto, or an alto marked as the tenor. `!` says how many there are, in place of
+  any hint, or "Nothing to check" if the board is empty. Once a case is solved, `!` does nothing.
 - `s` and `r` work only while the panel reports slips or shows one. Any other key clears a check's
   result and does its usual job, even PgDn or a key with Ctrl.
 - `s` shows the slip that would take the most presses of `u` to disappear, and ties go
-  alphabetically by singer. So a wrong tile that moves to another wrong spot is a new slip.
+  alphabetically by singer. So a wrong tile or tenor mark that moves, and is still wrong, is a new
+  slip.
 - With a slip comes the number of the first hint whose conclusion alone contradicts it. For a tile,
   that rules its spot out for its singer, or puts another singer exactly there. For a cross-out, it
-  puts the singer exactly there, and for an alto mark, it names the tenor.
+  puts the singer exactly there, and for an alto mark, it names the tenor. For a tenor mark, it
+  leaves that singer out of those who may be the tenor.
 - `r` restores the first board with no slip that presses of `u` would reach. That's one more move,
   so the moves that it passes over can still be undone.
 - A check counts once, unless the board is empty or is just as it was at the last check that
@@ -50,5 +61,6 @@
 - The tenor's remarks are drawn from the same forms as the altos', though not as often each: in
   hard cases, the tenor makes nearly three times as many denials as an alto does. Nobody talks about
   the same pair twice, and no two remarks put the same pair in the same relation.
-- Nothing is saved. `q` asks first if an unsolved board has tiles or marks, and Ctrl-C doesn't.
+- Nothing is saved. In an unsolved case, `q` asks first and the menu of `n` warns, if the board has
+  tiles or marks or `u` could bring some back. Ctrl-C doesn't ask.
 - A grade and a case number always make the same case in one version of the program.
