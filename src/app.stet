@@ -19,7 +19,7 @@ const last_fresh_number = 999_999
 const max_hint_digits = 2
 
 // A command that's waiting for a singer's letter.
-pub type Command = cross_out_row | cross_out_column | mark_alto | accuse
+pub type Command = cross_out_row | cross_out_column | mark_alto | mark_tenor | accuse
 
 // What the next key answers, and what the panel beside the risers shows until then.
 pub type Mode =
@@ -223,6 +223,7 @@ fn App.play(edit self, key: Key) {
     :char('-') => @mode = :choosing(:cross_out_row)
     :char('|') => @mode = :choosing(:cross_out_column)
     :char('v') => @mode = :choosing(:mark_alto)
+    :char('T') => if not @game.is_solved() { @mode = :choosing(:mark_tenor) }
     :char('t') => if not @game.is_solved() { @mode = :choosing(:accuse) }
     :char('?') => if @game.next_hint() is some(at) {
       @show_hint(at)
@@ -264,6 +265,7 @@ fn App.carry_out(edit self, command: Command, singer: Singer) {
     :cross_out_column =>
       @game.change_board((edit board) => board.pencil.toggle_spots(singer, column))
     :mark_alto => @game.change_board((edit board) => board.pencil.toggle_alto(singer))
+    :mark_tenor => @game.change_board((edit board) => board.pencil.toggle_tenor(singer))
     :accuse => @mode = :confirming_accusation(singer)
   }
 }

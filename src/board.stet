@@ -55,21 +55,35 @@ pub fn Tiles.show(self, fact: Fact) -> Bool {
   fact is :stands(singer, allowed) and @spots[singer] is some(spot) and allowed.has(spot)
 }
 
-// The player's own notes. They're only ever drawn, and nothing checks them.
-pub data Pencil {
-  excluded: [Nine; 9] = [nine.nothing; 9],  // each singer's spots that are crossed out
-  altos: Nine = nine.nothing,
+// The player's own notes. No hint or accusation looks at them.
+pub type Pencil {
+  pub readonly excluded: [Nine; 9] = [nine.nothing; 9],  // each singer's spots that are crossed out
+  pub readonly altos: Nine = nine.nothing,
+  pub readonly tenor: Singer? = none,
 }
+  // Nobody is marked as both the tenor and an alto.
+  claim if @tenor is some(singer) { not @altos.has(singer) }
+
+pub fn Pencil.new() -> Pencil { Pencil {} }
 
 // Crosses out these spots, or restores them if they're all crossed out already.
 pub fn Pencil.toggle_spots(edit self, singer: Singer, spots: Nine) {
   @excluded[singer] = toggled(@excluded[singer], spots)
 }
 
-pub fn Pencil.toggle_alto(edit self, singer: Singer) { @altos = toggled(@altos, nine.only(singer)) }
+pub fn Pencil.toggle_alto(edit self, singer: Singer) {
+  if @tenor == singer { @tenor = none }
+  @altos = toggled(@altos, nine.only(singer))
+}
+
+// Moves the tenor's mark to this singer, or rubs it out if they have it already.
+pub fn Pencil.toggle_tenor(edit self, singer: Singer) {
+  @altos = @altos.without(singer)
+  @tenor = if @tenor == singer { none } else { singer }
+}
 
 fn toggled(marks: Nine, members: Nine) -> Nine {
   if members.is_within(marks) { marks.difference(members) } else { marks.union(members) }
 }
 
-pub data Board { tiles: Tiles = Tiles.new(), pencil: Pencil = Pencil {} }
+pub data Board { tiles: Tiles = Tiles.new(), pencil: Pencil = Pencil.new() }

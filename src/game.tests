@@ -52,7 +52,7 @@ test "undo takes back each change, and skips a move that changed nothing" {
   game.change_board((edit changed) => changed.pencil.toggle_alto(2))
   game.place(0, 1)
   game.undo()
-  expect game.board.pencil == Pencil {} and game.board.tiles.spots[0] == 1
+  expect game.board.pencil == Pencil.new() and game.board.tiles.spots[0] == 1
   game.undo()
   game.undo()
   expect game.board == Board {}

@@ -177,6 +177,7 @@ table prompt(command: Command) -> Str {
   :cross_out_row    => "Cross whom out of this row?"
   :cross_out_column => "Cross whom out of this column?"
   :mark_alto        => "Mark whom as an alto?"
+  :mark_tenor       => "Pencil whom in as the tenor?"
   :accuse           => "Who is the tenor?"
 }
 

@@ -25,7 +25,7 @@ pub fn draw(edit frame: Frame, state: App) {
   }
 }
 
-// A singer has a question mark until the player marks them as an alto.
+// A singer has a question mark until the player marks them as an alto or as the tenor.
 fn draw_name(edit frame: Frame, state: App, singer: Singer) {
   name = wording.name(singer)
   if state.game.unmasked == singer {
@@ -34,6 +34,8 @@ fn draw_name(edit frame: Frame, state: App, singer: Singer) {
     frame.put(1, singer, name, slip_style)
   } else if state.game.is_solved() or state.game.board.pencil.altos.has(singer) {
     frame.put(1, singer, name, Style { color: :green })
+  } else if state.game.board.pencil.tenor == singer {
+    frame.put(1, singer, "{name}♪", Style { color: :magenta, bold: true })
   } else {
     frame.put(1, singer, "{name}?", Style { bold: true })
   }

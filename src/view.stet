@@ -46,7 +46,7 @@ const help_text = """
     a to i           put that singer's tile there, or take it off (so does x)
     A to I           cross that singer out there, or rub the mark out
     - or |, letter   cross a singer out of this row, or this column
-    v, letter        mark a singer as an alto
+    v or T, letter   mark a singer as an alto (v), or as the tenor (T)
     t, letter        accuse a singer of being the tenor
     ?                show the next hint. [ and ] turn back and forward
     #, number, Enter open the hint with that number

@@ -181,6 +181,7 @@ const questions = [
   ("-", "abcdefghiABCDEFGHI"),
   ("|", "abcdefghiABCDEFGHI"),
   ("v", "abcdefghiABCDEFGHI"),
+  ("T", "abcdefghiABCDEFGHI"),
   ("t", "abcdefghiABCDEFGHI"),
   ("tg", "y\r"),
   ("#", "0123456789"),
@@ -214,7 +215,7 @@ test "any key that doesn't answer a question goes back" (key: tui.Key, mods: tui
   }
 }
 
-const all_keys = "abcdefghiABCDEFGHI123456789xu-|vtyk?[]!sr#0\x1b\r\x7f"
+const all_keys = "abcdefghiABCDEFGHI123456789xu-|vTtyk?[]!sr#0\x1b\r\x7f"
 
 test "whatever is typed, the case can still be finished" (choices: List<u8>) {
   var keys = ""
@@ -327,7 +328,7 @@ test "pencil marks, however many and whenever they're made, change nothing in a 
     // A mark that's made twice is rubbed out, so each singer's marks come and go.
     for _ in 0..rng.below(6) {
       (spot, letter) = (rng.between(1, 9), Char(u8('a' + rng.below(9))))
-      command = ["v", "-", "|"].get(rng.below(4))
+      command = ["v", "T", "-", "|"].get(rng.below(5))
       mark = if command is some(key) { "{key}{letter}" } else { "{letter}".upper_ascii() }
       marked_session.send_keys("{spot}{mark}")
     }
@@ -545,4 +546,54 @@ test "the solved screen says how many checks counted" {
   expect screen_after("{keys}tgy!r#2\r\x1b") == screen_after("{keys}tgy")
   expect panel_after("2C!{arrangement}tgy!").contains("You checked your work 1 time.")
   expect not panel_after("!{arrangement}tgy!").contains("checked")
+}
+
+// Returns the names in the list of remarks, each with any sign that follows it.
+fn names_after(keys: Str) -> Text {
+  screen_after(keys).lines()[2..11].map(line => "{line.trim().cut(' ').0}").join(" ")
+}
+
+const unmarked = "Ada? Bea? Cal? Dot? Eve? Fay? Gus? Hal? Ivy?"
+
+test names_after {
+  "Tg"         => "Ada? Bea? Cal? Dot? Eve? Fay? Gus♪ Hal? Ivy?"
+  "TgTg"       => unmarked
+  "TgTgT5"     => unmarked
+  "vaTiTg"     => "Ada Bea? Cal? Dot? Eve? Fay? Gus♪ Hal? Ivy?"
+  "vaTiTgu"    => "Ada Bea? Cal? Dot? Eve? Fay? Gus? Hal? Ivy♪"
+  "vaTiTguu"   => "Ada Bea? Cal? Dot? Eve? Fay? Gus? Hal? Ivy?"
+  "vgTg"       => "Ada? Bea? Cal? Dot? Eve? Fay? Gus♪ Hal? Ivy?"
+  "vgTgTg"     => unmarked
+  "vgTgTgu"    => "Ada? Bea? Cal? Dot? Eve? Fay? Gus♪ Hal? Ivy?"
+  "vgTgTguvg"  => "Ada? Bea? Cal? Dot? Eve? Fay? Gus Hal? Ivy?"
+  "vgTgTguvgu" => "Ada? Bea? Cal? Dot? Eve? Fay? Gus♪ Hal? Ivy?"
+  "Tgva"       => "Ada Bea? Cal? Dot? Eve? Fay? Gus♪ Hal? Ivy?"
+}
+
+test "T and a letter in either case marks that singer, and changes nothing else on the screen" {
+  (name, before) = (each(reader.names), "2C4-d9h?")
+  letter = each("{name.first_bytes(1)}", name.first_bytes(1).lower_ascii())
+  expect screen_after("{before}T{letter}") == screen_after(before).replace("{name}?", "{name}♪")
+}
+
+test "T asks whom to mark, and any other key goes back" {
+  expect panel_after("T").starts_with("Pencil whom in as the tenor?")
+  expect screen_after("TgTgT5T\x1bg") == screen_after("5g")
+  expect screen_after("k")
+    .contains("v or T, letter   mark a singer as an alto (v), or as the tenor (T)")
+}
+
+test "a hint stays up while the tenor is pencilled in, and the next one follows" {
+  expect panel_after("Ta?").starts_with("Hint #1: clash Gus or Ivy is the tenor.")
+  expect panel_after("Ta?Tg") == panel_after("?")
+  expect panel_after("Ta?Tg?").starts_with("Hint #2:")
+}
+
+test "the tenor's mark accuses nobody, and is out of sight once the case is solved" {
+  marked = "4a7b2c6d1e8f3g9h5iTgTi"
+  expect panel_after(marked) == panel_after("")
+  expect panel_after("{marked}t").starts_with("Who is the tenor?")
+  expect panel_after("{marked}tgy").contains("You took 0 hints, and made 0 wrong accusations.")
+  expect names_after("{marked}tgy") == "Ada Bea Cal Dot Eve Fay Gus! Hal Ivy"
+  expect screen_after("{marked}tgy{each("T", "Ta", "Tau")}") == screen_after("{marked}tgy")
 }
