@@ -49,9 +49,11 @@ fn draw_remark(edit frame: Frame, left: Int, state: App, id: RemarkId) {
   frame.put(left, row, wording.remark_label(remarks, id), label_style)
   frame.put(left + 5, row, wording.quote(remarks[id]), Style { color: label_style.color })
 
-  // This says whether the remark is true of the player's tiles, and nothing about the answer.
+  // The sign says whether the remark is true of the player's tiles, and nothing about the answer.
+  // It's green if that suits the speaker, who should be lying if they're pencilled in as the tenor.
   if state.game.board.tiles.truth_of(remarks[id].statement) is some(is_true) {
-    (mark, color) = if is_true { ("✓", tui.Color.green) } else { ("✗", tui.Color.red) }
-    frame.put(left + 3, row, mark, Style { color, bold: true })
+    should_lie = state.game.board.pencil.tenor == remarks[id].speaker and not state.game.is_solved()
+    color: tui.Color = if is_true != should_lie { :green } else { :red }
+    frame.put(left + 3, row, if is_true { "✓" } else { "✗" }, Style { color, bold: true })
   }
 }

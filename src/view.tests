@@ -512,11 +512,8 @@ test "r is still offered once a slip is shown" {
 
 // Returns the column, the row and the text of all that's drawn as a slip.
 fn slips_drawn_after(keys: Str) -> List<(Int, Int, Text)> {
-  var state = App.new(:easy, 1)
-  var session = ui.Session.new((80, 24))
   var drawn = List<(Int, Int, Text)>()
-  session.send_keys(keys)
-  for row, runs in draw(edit session, edit state).runs() {
+  for row, runs in frame_after(keys).runs() {
     var column = 0
     for run in runs {
       if run.style == risers.slip_style { drawn.push((column, row, run.text)) }
@@ -596,4 +593,41 @@ test "the tenor's mark accuses nobody, and is out of sight once the case is solv
   expect panel_after("{marked}tgy").contains("You took 0 hints, and made 0 wrong accusations.")
   expect names_after("{marked}tgy") == "Ada Bea Cal Dot Eve Fay Gus! Hal Ivy"
   expect screen_after("{marked}tgy{each("T", "Ta", "Tau")}") == screen_after("{marked}tgy")
+}
+
+fn frame_after(keys: Str) -> tui.Frame {
+  var state = App.new(:easy, 1), session = ui.Session.new((80, 24))
+  session.send_keys(keys, uses_alt: false)
+  draw(edit session, edit state)
+}
+
+// Returns each remark that has a ✓ or a ✗, with that sign and its color.
+fn signs_after(keys: Str) -> List<Text> {
+  var signs = List<Text>(), label = ""
+  for run in frame_after(keys).runs()[2..11].join([]) {
+    if run.style.dim { label = run.text }
+    if run.text is "✓" | "✗" { signs.push("{label} {run.text} {run.style.color}") }
+  }
+
+  signs
+}
+
+test signs_after {
+  "3g6d2c"     => ["C2 ✓ green", "G1 ✗ red", "I2 ✓ green"]
+  "3g6d2cTg"   => ["C2 ✓ green", "G1 ✗ green", "I2 ✓ green"]
+  "3g6d2cTgTc" => ["C2 ✓ red", "G1 ✗ red", "I2 ✓ green"]
+  "3g6d2cTgvg" => ["C2 ✓ green", "G1 ✗ red", "I2 ✓ green"]
+}
+
+test "with the right tiles, every sign is green just when the real tenor is pencilled in" {
+  letter = each("abcdefghi".char_list())
+  signs = signs_after("{arrangement}T{letter}")
+  expect signs.size == 18
+  expect signs.count(sign => sign.ends_with("red")) == if letter == 'g' { 0 } else { 4 }
+}
+
+test "a solved case has its usual colors, whoever was pencilled in" {
+  solved = "4a7b2c6d1e8f3g9h5iTg{each("", "Ti")}tgy"
+  expect signs_after(solved).has(each("G1 ✗ red", "I1 ✓ green"))
+  expect frame_after(solved).runs() == frame_after("{arrangement}5tgy").runs()
 }
