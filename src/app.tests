@@ -63,6 +63,7 @@ test checks_after {
   "!"        => 0
   "2Cu!"     => 0
   "2c!"      => 1
+  "Tg!"      => 1
   "2C!!"     => 1
   "2C!ssr"   => 1
   "2C!1eu!"  => 1  // The board is as it was.
@@ -120,6 +121,7 @@ fn random_move(edit rng: Rng, answer: Lineup) -> Text {
     "{spot}-{letter}",
     "{spot}|{letter}",
     "v{letter}",
+    "T{letter}",
     "{spot}x",
     "u",
     "?",

@@ -79,6 +79,7 @@ pub fn slips_on(board: Board, answer: Lineup) -> List<Entry> {
     }
 
     if board.pencil.altos.has(singer) and answer.tenor == singer { found.push(:alto_mark(singer)) }
+    if board.pencil.tenor == singer and answer.tenor != singer { found.push(:tenor_mark(singer)) }
   }
 
   found
@@ -90,6 +91,7 @@ pub fn contradicts(conclusion: Fact, slip: Entry) -> Bool {
       (who == singer and not spots.list().has(spot)) or (who != singer and spots.list() == [spot])
     (:stands(who, spots), :cross_out(singer, spot)) => who == singer and spots.list() == [spot]
     (:tenor_among(singers), :alto_mark(singer)) => singers.list() == [singer]
+    (:tenor_among(singers), :tenor_mark(singer)) => not singers.list().has(singer)
     else => false
   }
 }

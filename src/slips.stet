@@ -5,7 +5,11 @@ import ./facts { Fact, holds }
 import ./nine
 
 // One thing that the player can put on the board.
-pub type Entry = tile(Singer, Spot) | cross_out(Singer, Spot) | alto_mark(Singer)
+pub type Entry =
+  | tile(Singer, Spot)
+  | cross_out(Singer, Spot)
+  | alto_mark(Singer)
+  | tenor_mark(Singer)
 
 // The rules, which the claims refer to. The code doesn't use these definitions.
 
@@ -14,12 +18,13 @@ pub spec fn has_entry(board: Board, entry: Entry) -> Bool {
     :tile(singer, spot) => board.tiles.spots[singer] == spot
     :cross_out(singer, spot) => board.pencil.excluded[singer].has(spot)
     :alto_mark(singer) => board.pencil.altos.has(singer)
+    :tenor_mark(singer) => board.pencil.tenor == singer
   }
 }
 
 pub spec fn singer_of(entry: Entry) -> Singer {
   match entry {
-    :tile(singer, _) | :cross_out(singer, _) | :alto_mark(singer) => singer
+    :tile(singer, _) | :cross_out(singer, _) | :alto_mark(singer) | :tenor_mark(singer) => singer
   }
 }
 
@@ -29,6 +34,7 @@ pub spec fn rules_out(entry: Entry, lineup: Lineup) -> Bool {
     :tile(singer, spot) => lineup.spots[singer] != spot
     :cross_out(singer, spot) => lineup.spots[singer] == spot
     :alto_mark(singer) => lineup.tenor == singer
+    :tenor_mark(singer) => lineup.tenor != singer
   }
 }
 
@@ -36,7 +42,8 @@ pub spec fn is_slip(board: Board, answer: Lineup, entry: Entry) -> Bool {
   has_entry(board, entry) and rules_out(entry, answer)
 }
 
-// Counts the wrong tiles, the singers crossed out at their own spots, and the tenor's alto mark.
+// Counts the wrong tiles, the singers crossed out at their own spots, an alto mark on the tenor,
+// and a tenor mark on an alto.
 pub spec fn slip_count(board: Board, answer: Lineup) -> Int {
   range_list(0, 9).sum(singer => slips_about(board, answer, singer))
 }
@@ -47,6 +54,7 @@ spec fn slips_about(board: Board, answer: Lineup, singer: Int) -> Int {
   (if tile is not none and tile != own_spot { 1 } else { 0 })
     + (if board.pencil.excluded[singer].has(own_spot) { 1 } else { 0 })
     + (if singer == answer.tenor and board.pencil.altos.has(singer) { 1 } else { 0 })
+    + (if singer != answer.tenor and board.pencil.tenor == singer { 1 } else { 0 })
 }
 
 // The same rules, as code.
@@ -58,6 +66,7 @@ pub fn Entry.is_on(self, board: Board) -> Bool {
     :tile(singer, spot) => board.tiles.spots[singer] == spot
     :cross_out(singer, spot) => board.pencil.excluded[singer].has(spot)
     :alto_mark(singer) => board.pencil.altos.has(singer)
+    :tenor_mark(singer) => board.pencil.tenor == singer
   }
 }
 
@@ -73,6 +82,7 @@ pub fn Entry.is_contradicted_by(self, fact: Fact) -> Bool {
       and if subject == singer { not spots.has(spot) } else { spots == nine.only(spot) }
     :cross_out(singer, spot) => fact == :stands(singer, nine.only(spot))
     :alto_mark(singer) => fact == :tenor_among(nine.only(singer))
+    :tenor_mark(singer) => fact is :tenor_among(suspects) and not suspects.has(singer)
   }
 }
 
@@ -94,6 +104,7 @@ pub fn find(board: Board, answer: Lineup) -> List<Entry> {
 
     if board.pencil.excluded[singer].has(own_spot) { found.push(:cross_out(singer, own_spot)) }
     if singer == answer.tenor and board.pencil.altos.has(singer) { found.push(:alto_mark(singer)) }
+    if singer != answer.tenor and board.pencil.tenor == singer { found.push(:tenor_mark(singer)) }
   }
 
   found

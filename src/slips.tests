@@ -8,7 +8,7 @@ test "a board that has every right tile and every right mark has no slip" {
   for singer in 0..9 {
     board.tiles.place(singer, 8 - singer)
     board.pencil.toggle_spots(singer, nine.everything.without(8 - singer))
-    if singer != 3 { board.pencil.toggle_alto(singer) }
+    if singer == 3 { board.pencil.toggle_tenor(singer) } else { board.pencil.toggle_alto(singer) }
     expect find(board, answer).is_empty()
   }
 }
@@ -35,4 +35,15 @@ test "a mark is contradicted only by naming that very spot, or that very singer"
     each(stands(0, [4]), stands(0, [3, 4]), stands(1, [4]), tenor_among([0]), tenor_among([0, 1]))
   expect Entry.cross_out(0, 4).is_contradicted_by(fact) == (fact == stands(0, [4]))
   expect Entry.alto_mark(0).is_contradicted_by(fact) == (fact == tenor_among([0]))
+}
+
+test "a tenor mark on an alto is a slip, which any list of suspects without them contradicts" {
+  var board = Board {}
+  board.pencil.toggle_alto(3)
+  board.pencil.toggle_tenor(0)
+  expect find(board, answer) == [:tenor_mark(0), :alto_mark(3)]
+
+  mark = Entry.tenor_mark(0)
+  expect mark.is_contradicted_by(each(tenor_among([3]), tenor_among([1, 3])))
+  expect not mark.is_contradicted_by(each(tenor_among([0]), tenor_among([0, 3]), stands(0, [4])))
 }

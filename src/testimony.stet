@@ -12,6 +12,7 @@ const first_column = 7
 const remark_width = 37
 
 const cited_style = Style { color: :yellow, bold: true, reverse: true }
+const tenor_mark_style = Style { color: :magenta, bold: true }
 
 pub fn draw(edit frame: Frame, state: App) {
   for singer in 0..9 {
@@ -35,7 +36,8 @@ fn draw_name(edit frame: Frame, state: App, singer: Singer) {
   } else if state.game.is_solved() or state.game.board.pencil.altos.has(singer) {
     frame.put(1, singer, name, Style { color: :green })
   } else if state.game.board.pencil.tenor == singer {
-    frame.put(1, singer, "{name}♪", Style { color: :magenta, bold: true })
+    is_slip = state.shown_slip() == :tenor_mark(singer)
+    frame.put(1, singer, "{name}♪", if is_slip { slip_style } else { tenor_mark_style })
   } else {
     frame.put(1, singer, "{name}?", Style { bold: true })
   }

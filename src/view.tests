@@ -391,6 +391,8 @@ test "a check says how many slips there are, and not which" {
   expect panel_after("!").starts_with("Nothing to check.")
   expect panel_after("!2c5Ava!").starts_with("No slips.")
   expect panel_after("4-c!").starts_with("No slips.")
+  expect panel_after(each("Tg!", "vgTg!", "TaTg!")).starts_with("No slips.")
+  expect panel_after("vgTa!").starts_with("2 slips.")
   expect panel_after("2C1e9A!").starts_with("1 slip.")
   expect panel_after("1e5cvg2C!").starts_with("3 slips.")
   expect not panel_after("1e5cvg2C!").contains(each(reader.names))
@@ -487,6 +489,9 @@ const oldest_slips = [
   ("5cvg6c!", "You marked Gus as an alto.", 16),   // A tile that moves is a new slip.
   ("2CvgCC!", "You marked Gus as an alto.", 16),   // So is a mark that's made again.
   ("vg2C!ru!", "You marked Gus as an alto.", 16),  // Undo gives each slip its age back.
+  ("Ta5c!", "You marked Ada as the tenor.", 1),
+  ("Ti!", "You marked Ivy as the tenor.", 16),  // The first hint still suspects her.
+  ("Ta5cTb!", "You put Cal's tile at 5.", 6),   // A tenor mark that moves is a new slip.
 ]
 
 test "s says what the oldest slip was, and which hint contradicts it" {
@@ -503,6 +508,7 @@ test "r is still offered once a slip is shown" {
     ("1e5cvg!", "2 slips.", "2 moves", "1e5"),
     ("1e5cvg!sx!", "1 slip.", "3 moves", "1e5"),
     ("2c1e2e!", "2 slips.", "1 move", "2c1e2"),
+    ("TgTa1e!", "1 slip.", "2 moves", "Tg1"),
   )
 
   expect panel_after(keys).starts_with(count)
@@ -528,6 +534,7 @@ test "only the slip that's shown stands out, and the cursor stays put" {
   expect slips_drawn_after("5cvg2C!s") == [(17, 16, " Cal ")]
   expect slips_drawn_after("2CA1C5cvg!s") == [(17, 14, "·")]
   expect slips_drawn_after("vgva2C5c!s") == [(1, 8, "Gus")]
+  expect slips_drawn_after("Tivg5c!s") == [(1, 10, "Ivy♪")]
   expect slips_drawn_after("5cvg2C{each("!", "!s1")}").is_empty()
   expect screen_after("5c6!s").contains("│  4          5! Cal    [6        ] │")
   expect screen_after("2C3!s").contains("│ 1          2!        [3        ]│")

@@ -58,6 +58,7 @@ pub fn deed(entry: Entry) -> Text {
     :tile(singer, spot) => "You put {name(singer)}'s tile at {spot_label(spot)}."
     :cross_out(singer, spot) => "You crossed {name(singer)} out at {spot_label(spot)}."
     :alto_mark(singer) => "You marked {name(singer)} as an alto."
+    :tenor_mark(singer) => "You marked {name(singer)} as the tenor."
   }
 }
 
