@@ -47,6 +47,15 @@ test "q asks first if there's work to lose" {
   expect not after_typing("aq").has_quit and not after_typing("aqn").has_quit
 }
 
+test "q asks about a tenor mark, and about work that only u could bring back" {
+  (work, undos) = each(("Tg", "u"), ("2C!r", "uu"), ("ax", "uu"), ("TgTg", "uu"))
+  var state = after_typing("{work}q")
+  expect state.mode == :confirming_quit and not state.has_quit
+  state.press(:escape)
+  state.type_in("{undos}q")
+  expect state.has_quit
+}
+
 test "a new case has the chosen grade and a clean board, and its number makes it again" {
   state = after_typing("a!?n2")
   expect state.game.case.grade() == :medium and state.game.board == Board {}

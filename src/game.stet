@@ -121,8 +121,10 @@ pub fn Game.new(take case: Case) -> Game { Game { case } }
 
 pub fn Game.is_solved(self) -> Bool { @unmasked is not none }
 
-// Returns whether leaving now would lose any of the player's work.
-pub fn Game.is_under_way(self) -> Bool { not @is_solved() and @board != Board {} }
+// Returns whether leaving now would lose any of the player's work, even if only undo can reach it.
+pub fn Game.is_under_way(self) -> Bool {
+  not @is_solved() and (@board != Board {} or @history.any(earlier => earlier != Board {}))
+}
 
 // Changes the board in a way that can be undone. A solved case stays as it is.
 pub fn Game.change_board(edit self, change: fn(edit Board)) {

@@ -172,6 +172,12 @@ test "the help and the menu of grades fit on the screen" {
   expect panel_after("n").ends_with("3 hard Adds supposition. Any other key goes back.")
 }
 
+test "q and the menu warn of work that u could bring back, unless the case is solved" {
+  expect panel_after("2C!rq").starts_with("Quit, and lose this case?")
+  expect panel_after("2C!rq\x1bn").starts_with("Leave this case for a new one?")
+  expect panel_after("{each("2C!ruu", "{arrangement}tgy")}n").starts_with("A new case")
+}
+
 test "Ctrl-G or Shift-Tab backs out of the menu, so a digit then only moves the cursor" {
   expect screen_after("an{each("\x07", "\x1b[Z")}1") == screen_after("a1")
 }
