@@ -2,6 +2,7 @@
 import random { Rng }
 import extra/tui { Key }
 import ./board { Board }
+import ./casebook
 import ./choir { Singer, Spot }
 import ./game {
   Findings, Game, Report, Verdict, are_fair_findings, has_whole_answer, is_answer, is_fair_report,
@@ -83,6 +84,9 @@ spec fn undoes_move(state: App, key: Key) -> Bool {
 }
 
 pub fn App.press(edit self, key: Key) {
+  // The answer is worked out only to make a case, to check the board and to go back.
+  claim never uses casebook.lineup_reached except [generator.generate, Game.check, Game.go_back]
+
   // Only choosing a grade replaces the case, and the new one starts afresh.
   claim if starts_new_case(old @mode, key) {
     @game.board == Board {}

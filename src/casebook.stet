@@ -11,8 +11,8 @@ import ./solver { Deduction }
 pub type Case {
   pub readonly remarks: List<Remark>,
   pub readonly deductions: List<Deduction>,  // the hints, in order
-  // This is for checking the player's work. Don't pass it to code that chooses or words a hint.
-  pub readonly answer: Lineup,
+  // Only claims can read this. The running program doesn't keep the answer.
+  pub readonly answer: ProofOnly<Lineup>,
 }
   // Exactly one arrangement and one tenor fit the remarks.
   claim fits(@answer, @remarks)
@@ -25,6 +25,8 @@ pub type Case {
   claim every deduction in @deductions { holds(deduction.step.fact, @answer) }
   // The hints go all the way, so a player who follows them can finish.
   claim spells_out(@deductions, @answer)
+  // So the answer can be worked out again from them, when a check needs it.
+  claim lineup_reached(@deductions) == @answer
 
 // The deduction cites only real remarks and earlier deductions, and they force its conclusion.
 spec fn is_justified(remarks: [Remark], deductions: [Deduction], at: Int) -> Bool {
@@ -72,7 +74,15 @@ pub fn Case.solved(remarks: [Remark], limit: Grade) -> Case? {
     if not deduction.step.fact.is_true_of(answer) { panic("a hint contradicts the answer") }
   }
 
-  Case { remarks, deductions, answer }
+  Case { remarks, deductions, answer: proof_only(answer) }
+}
+
+// This is for checking the player's work. The `never uses` claims in app and view keep it from all
+// code that chooses, words or draws a hint.
+pub fn Case.work_out_answer(self) -> Lineup {
+  claim result == @answer
+
+  lineup_reached(@deductions)
 }
 
 fn lineup_reached(deductions: [Deduction]) -> Lineup {

@@ -9,7 +9,7 @@ fn plain_case() -> Case {
 test "a case is graded by the reasoning that it takes, and not by what was allowed" {
   expect plain_case().grade() == :easy
   expect plain_case().kinds() == [:elimination, :direct, :testing, :clash]
-  expect plain_case().answer == plain_answer
+  expect plain_case().work_out_answer() == plain_answer
 }
 
 test "remarks with several answers, or with none, make no case" {

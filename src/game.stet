@@ -153,7 +153,7 @@ fn Game.report(self) -> Report {
   claim is_fair_report(self, result)
 
   if @board == Board {} { return :nothing_to_check }
-  found = slips.find(@board, @case.answer)
+  found = slips.find(@board, @case.work_out_answer())
 
   // Of those that tie, this takes the first, which is the first alphabetically.
   oldest = found.min_by(slip => @last_board_without(slip)) else return :no_slips
@@ -182,7 +182,8 @@ fn Game.last_sound_board(self) -> Size {
   claim result < @history.size and slip_count(@history[result], @case.answer) == 0
   claim every later in result + 1..@history.size { slip_count(@history[later], @case.answer) > 0 }
 
-  @history.find_last_where(earlier => slips.find(earlier, @case.answer).is_empty())
+  answer = @case.work_out_answer()
+  @history.find_last_where(earlier => slips.find(earlier, answer).is_empty())
     else panic("play starts from an empty board")
 }
 

@@ -2,6 +2,7 @@
 import extra/term_ui as ui
 import extra/tui { Run, Style }
 import ./app { App }
+import ./casebook
 import ./panel
 import ./risers
 import ./testimony
@@ -57,6 +58,9 @@ const help_text = """
   """
 
 pub fn show(edit state: App) {
+  // Only pressing a key can work out the answer.
+  claim never uses casebook.lineup_reached except [App.press]
+
   ui.with_size((columns, rows) => {
     // The game takes no keys while it's hidden, since one could answer a question that isn't shown.
     if columns < min_columns or rows < min_rows {
@@ -93,6 +97,10 @@ fn pass_keys(edit state: App) {
 }
 
 fn case_screen(state: App) {
+  // Drawing never works out the answer, even by checking a copy of the game, so the answer can't
+  // change how a hint looks.
+  claim never uses casebook.lineup_reached
+
   ui.row(padding: (1, 0), () => {
     ui.label("The Tenor Among the Altos", style: Style { color: :magenta, bold: true })
     ui.spacer()
