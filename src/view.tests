@@ -6,6 +6,8 @@ import ./model
 import ./nine
 import ./reader
 import ./reasoning { Grade, Kind }
+import ./solver { Deduction }
+import ./wording
 
 fn draw(edit session: ui.Session, edit state: App) -> tui.Frame {
   session.render((edit provider) => with ui.View = edit provider { show(edit state) })
@@ -349,6 +351,75 @@ test "pencil marks, however many and whenever they're made, change nothing in a 
   }
 
   expect marked.game.board.pencil != clean.game.board.pencil
+}
+
+// Draws the last of these deductions as a hint, over a screen that has none. It's given no later
+// deduction, so it can't know any more of the answer than the hint has told.
+fn with_hint(take screen: tui.Frame, remarks: [Remark], deductions: [Deduction]) -> tui.Frame {
+  deduction = deductions[deductions.size - 1]
+  bright = Style { color: :yellow, bold: true }
+  if deduction.step.fact is :stands(_, spots) {
+    for spot in spots.list() {
+      screen.put(5 + 11 * (spot % 3), 13 + 3 * (spot / 3), "*", bright)
+    }
+  }
+
+  for id in deduction.remarks {
+    (left, row) = (7 + 37 * (id % 2), 2 + id / 2)
+    screen.put(left, row, wording.remark_label(remarks, id), Style { ..bright, reverse: true })
+    screen.put(left + 5, row, wording.quote(remarks[id]), Style { color: :yellow })
+  }
+
+  hint = wording.hint(remarks, deductions, deductions.size - 1)
+  var footnotes = List<Text>()
+  for note in hint.earlier {
+    is_room = footnotes.last() is some(line) and line.size + 2 + note.size <= 37
+    if is_room { footnotes[footnotes.size - 1].add("  {note}") } else { footnotes.push(note) }
+  }
+
+  var page = ui.Session.new((39, screen.rows - 13))
+  screen.put_frame(41, 12, page.render((edit provider) => with ui.View = edit provider {
+    ui.scroll("hint", takes_focus: false, () => {
+      ui.text(hint.title, style: Style { color: :cyan, bold: true })
+      ui.text(hint.conclusion, style: bright)
+      for line in hint.argument { ui.text(line) }
+      if not footnotes.is_empty() { ui.text("It builds on:") }
+      for line in footnotes { ui.text(line, style: Style { dim: true }) }
+    })
+  }))
+
+  var footer = ui.Session.new((80, 1))
+  screen.put_frame(
+    0,
+    screen.rows - 1,
+    footer.render((edit provider) => with ui.View = edit provider {
+      ui.styled_text(key_line(hint_keys), wraps: false)
+    }),
+  )
+
+  screen
+}
+
+test "a hint looks just as it would to someone who had no answer, whoever the tenor is" {
+  set_time_limit(120s)
+  (rows, easy_cases) = (each(24, 50), List.filled_by(30, number => (Grade.easy, number)))
+  var tenors = Set<Int>()
+  for (grade, number) in easy_cases + [(:medium, 1), (:medium, 173), (:hard, 5)] {
+    var state = App.new(grade, number), session = ui.Session.new((80, rows))
+    case = copy state.game.case
+    tenors.add(case.work_out_answer().tenor)
+
+    // Every other case is checked first, which does work out the answer.
+    session.send_keys(if number % 2 == 0 { "" } else { "1a5b9cDTevf!sz" })
+    bare = draw(edit session, edit state)
+    for at in 0..case.deductions.size {
+      session.send_keys("#{at + 1}\r")
+      expected = with_hint(bare, case.remarks, case.deductions[..=at])
+      expect draw(edit session, edit state).runs() == expected.runs()
+    }
+  }
+
+  expect tenors.size == 9
 }
 
 // Returns the name on each spot, and then the names that are waiting below the risers.
