@@ -353,6 +353,51 @@ pub fn keys_ignore_pencil_and_answer(edit a: App, edit b: App, key: Key) -> Proo
   )
 }
 
+// T and the key after it accuse nobody, move no tile, and leave both the hint on the screen and the
+// next one as they were. If that key names a singer, they get the mark or lose it.
+pub fn pencilling_tenor_is_only_a_note(edit state: App, key: Key) -> ProofOnly<Bool> {
+  proved require state.mode is :playing and not state.game.is_solved()
+  claim result
+
+  spec before = state
+  state.press(:char('T'))
+  state.press(key)
+
+  spec (was, now) = (before.game, state.game)
+  proof_only(
+    state.mode is :playing
+      and not now.is_solved()
+      and now.wrong_accusations == was.wrong_accusations
+      and now.board.tiles == was.board.tiles
+      and now.hints_read == was.hints_read
+      and now.next_hint() == was.next_hint()
+      and (if before.message is :hint(_) { state.message == before.message })
+      and if named_singer(key) is some(singer) {
+        (now.board.pencil.tenor == singer) != (was.board.pencil.tenor == singer)
+      } else {
+        now.board == was.board
+      },
+  )
+}
+
+// q quits at once, unless an unsolved case has work on the board or work that u could bring back.
+pub fn q_asks_before_losing_work(edit state: App) -> ProofOnly<Bool> {
+  proved require state.mode is :playing and not state.has_quit
+  claim result
+
+  spec game = state.game
+  spec has_work = game.board != Board {} or any earlier in game.history { earlier != Board {} }
+  state.press(:char('q'))
+
+  proof_only(
+    if has_work and not game.is_solved() {
+      state.mode is :confirming_quit and not state.has_quit
+    } else {
+      state.has_quit
+    },
+  )
+}
+
 fn named_grade(key: Key) -> Grade? {
   :char(digit) = key else return none
   try Grade.all.get(Int(digit) - Int(Char('1')))

@@ -72,12 +72,34 @@ pub fn Pencil.toggle_spots(edit self, singer: Singer, spots: Nine) {
 }
 
 pub fn Pencil.toggle_alto(edit self, singer: Singer) {
+  // This singer's alto mark comes or goes, and replaces their tenor mark. Other marks stay.
+  claim every other in 0..9 {
+    (@altos.has(other) != (old @altos).has(other)) == (other == singer)
+  }
+
+  claim every other in 0..9 {
+    (@tenor == other) == (old @tenor == other and other != singer)
+  }
+
+  claim @excluded == old @excluded
+
   if @tenor == singer { @tenor = none }
   @altos = toggled(@altos, nine.only(singer))
 }
 
 // Moves the tenor's mark to this singer, or rubs it out if they have it already.
 pub fn Pencil.toggle_tenor(edit self, singer: Singer) {
+  claim every other in 0..9 {
+    (@tenor == other) == (other == singer and old @tenor != singer)
+  }
+
+  // It replaces this singer's alto mark. Other marks stay.
+  claim every other in 0..9 {
+    @altos.has(other) == ((old @altos).has(other) and other != singer)
+  }
+
+  claim @excluded == old @excluded
+
   @altos = @altos.without(singer)
   @tenor = if @tenor == singer { none } else { singer }
 }
