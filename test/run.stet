@@ -48,7 +48,10 @@ fn play_case(terminal: net.Conn, edit screen: tui.Pane) {
     }
   }
 
-  terminal.add("t{tenor else panic("no hint named the tenor")}y".bytes)
+  letter = tenor else panic("no hint named the tenor")
+  terminal.add("T{letter}".bytes)
+  wait_for(terminal, edit screen, "♪ ")
+  terminal.add("t{letter}y".bytes)
   wait_for(terminal, edit screen, "Solved!")
 }
 
@@ -65,7 +68,9 @@ fn mend_slip(terminal: net.Conn, edit screen: tui.Pane) {
 
   // Which of the three rows had the slip depends on the case.
   wait_for(terminal, edit screen, "go back 5,00")
-  terminal.add("r#2\r".bytes)
+  terminal.add("rq".bytes)
+  wait_for(terminal, edit screen, "Quit, and lose this case?")
+  terminal.add(" #2\r".bytes)
   wait_for(terminal, edit screen, "Hint #2:")
 }
 
