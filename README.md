@@ -30,6 +30,7 @@ It needs a terminal of at least 80 by 24. In a smaller one, the game waits and t
 | `A` to `I` | Crosses that singer out there, or rubs the mark out |
 | `-` or `\|`, then a letter | Crosses a singer out of the row or the column |
 | `v`, then a letter | Marks a singer as an alto |
+| `T`, then a letter | Pencils a singer in as the tenor, or rubs the mark out |
 | `t`, then a letter and `y` | Accuses a singer |
 | `?` | Shows the next hint. `[` and `]` turn back and forward, PgDn scrolls and Esc closes it |
 | `#`, a number and Enter | Opens the hint with that number |
@@ -40,10 +41,12 @@ It needs a terminal of at least 80 by 24. In a smaller one, the game waits and t
 
 *Beside* is next to each other in a row, and *just left of* adds the side, as the screen shows it.
 *Directly behind* is the same column, one row back. *Somewhere below* is any lower row, in any
-column. A ✓ or ✗ says whether a remark is true of your tiles as they stand.
+column. A ✓ or ✗ says whether a remark is true of your tiles as they stand. The singer whom you
+pencil in as the tenor gets a ♪. They should be lying, so their ✗ is green and their ✓ is red.
 
-A *slip* is a tile on the wrong spot, a singer crossed out at their own spot, or the tenor marked as
-an alto. The solved screen says how many times you checked. `s` and `r` are free.
+A *slip* is a tile on the wrong spot, a singer crossed out at their own spot, the tenor marked as an
+alto, or an alto marked as the tenor. The solved screen says how many times you checked. `s` and `r`
+are free.
 
 ## Grades
 A case has the easiest grade whose kinds of reasoning can finish it. Remarks are only weighed
@@ -84,9 +87,14 @@ as "A1 and B1 can't both be true".
 - An accusation needs all nine tiles. A wrong one is counted, and its verdict has the first remark
   that it doesn't fit.
 - Two players who have the same deductions, hints and tiles get the same hint from the same key,
-  whatever their pencil marks and whatever the answer. The panel's words for it don't depend on the
-  board, and only `?`, `[`, `]` and Enter after `#` open a hint. (Marks can change which tiles `u`
-  leaves, and both marks and the answer can change which `r` does.)
+  whatever their pencil marks. The panel's words for it don't depend on the board, and only `?`,
+  `[`, `]` and Enter after `#` open a hint. (Marks can change which tiles `u` and `r` leave.)
+- Nobody is marked as both the tenor and an alto. Either mark replaces that singer's other one, and
+  leaves the cross-outs and everyone else's alto marks as they were.
+- In an unsolved case, `T` and a letter gives that singer the tenor's mark or takes it away. It
+  accuses nobody, moves no tile, and changes neither the hint on the screen nor the next one.
+- `q` asks first exactly when an unsolved case has work on the board, or work that `u` could bring
+  back.
 - Entering a hint's number opens that hint and counts no other. A number with no hint costs nothing.
 - A check counts exactly the tiles and marks that rule out the answer, on the board as it stands. It
   adds one to the score, unless the board is empty or is as it was at the last check that did.
@@ -102,9 +110,13 @@ as "A1 and B1 can't both be true".
   the same relation.
 - The kinds of reasoning that a case lists include that of every line of its hints.
 
-The proofs are about calls that return, and they stop before anything is drawn. The types see to the
-rest of two rules: a tile has room for only one spot, and the code that writes, chooses and words
-the hints isn't given the answer.
+The proofs are about calls that return, and they stop before anything is drawn.
+
+**Enforced by the compiler:**
+- A tile has room for only one spot, and the tenor's mark for only one singer.
+- A case doesn't keep its answer. One function works it out from the deductions, and a key reaches
+  that only to make a case, to check the board or to go back. No code that chooses, words or draws
+  a hint can call it.
 
 **Only tested:**
 - The grades. A plain model of the table above has to agree with the solver on what each kind up to
@@ -112,8 +124,12 @@ the hints isn't given the answer.
   the kind in its title, and gets stuck a grade down.
 - The English. On sample cases that have every kind of reasoning, a test reads the remarks and hints
   back from the screen, and checks each sentence.
+- That nothing pieces the answer together some other way to show a hint. On sample cases that have
+  each singer as the tenor, every hint's screen has to match, in text and style, one that's drawn
+  without the later deductions.
 - The rest of the keys and the screen: which singer a letter means, typing a hint's digits, the
-  order of hints, and how the tiles, ticks, stars and slips are drawn and worded.
+  order of hints, the warning in the menu of `n`, and how the tiles, marks, ticks, stars and slips
+  are drawn, colored and worded.
 - That slips of the same age go alphabetically, and that a check never panics. On random play,
   checks have to agree with a model that presses `u` and looks.
 - That the tenor and the altos use the same forms of remark.
