@@ -66,8 +66,9 @@ together when they have singers in common.
 | hard | supposition | A guess at the tenor or a spot leads to a contradiction within four steps |
 
 ## What's proved, checked and tested
-**Checked on every case before it's shown,** by a search that's proved never to miss a lineup. A
-failed check is a panic, and that none fails is only tested.
+**Checked on every case before it's shown,** by a search that's proved never to miss a lineup. If
+one of these failed, the program would crash rather than show the case. That it never does is only
+tested.
 - Exactly one arrangement and one tenor fit the remarks, with the tenor's all false and the altos'
   all true.
 - The remarks that each hint names, and the earlier deductions that it cites, force its conclusion.
@@ -103,20 +104,23 @@ as "A1 and B1 can't both be true".
 - `r` goes back as many moves as it offered, to the latest board without a slip that `u` would
   reach. You really had that board, one `u` reverses going back, and the earlier moves are kept.
 - Checking, showing a slip and going back never open or count a hint, change the case or solve it.
-- The hints don't run out until every tile is right and you've opened one that names the tenor. Each
-  counts once.
+- `?` always has a hint for you, until every tile is right and you've opened one that names the
+  tenor. That it moves on to a new one is only tested.
+- While you play, each hint that you open counts once. That solving the case keeps that count is
+  only tested.
 - No two tiles share a spot, and a tile that's put on a taken spot trades places with the one there.
 - Each singer makes two remarks. Nobody talks about a pair twice, and no two remarks put a pair in
   the same relation.
 - The kinds of reasoning that a case lists include that of every line of its hints.
 
-The proofs are about calls that return, and they stop before anything is drawn.
+The rules for alto marks and for trading places are proved of the board. That your keys make those
+moves is only tested. No proof rules out a crash or a hang, or covers what's drawn on the screen.
 
 **Enforced by the compiler:**
 - A tile has room for only one spot, and the tenor's mark for only one singer.
-- A case doesn't keep its answer. One function works it out from the deductions, and a key reaches
-  that only to make a case, to check the board or to go back. No code that chooses, words or draws
-  a hint can call it.
+- A case doesn't keep its answer. One function works it out from the deductions, and only making a
+  case, checking a board and going back can call it. Code that words or draws a hint can't do any of
+  those. Code that chooses a hint could still learn the answer by running a check.
 
 **Only tested:**
 - The grades. A plain model of the table above has to agree with the solver on what each kind up to
@@ -126,10 +130,10 @@ The proofs are about calls that return, and they stop before anything is drawn.
   back from the screen, and checks each sentence.
 - That nothing pieces the answer together some other way to show a hint. On sample cases that have
   each singer as the tenor, every hint's screen has to match, in text and style, one that's drawn
-  without the later deductions.
+  without the later deductions. That's tried on just two boards, one empty and one in mid-play.
 - The rest of the keys and the screen: which singer a letter means, typing a hint's digits, the
-  order of hints, the warning in the menu of `n`, and how the tiles, marks, ticks, stars and slips
-  are drawn, colored and worded.
+  order of hints, your answer when `q` asks, the warning in the menu of `n`, and how the tiles,
+  marks, ticks, stars, slips and score are drawn, colored and worded.
 - That slips of the same age go alphabetically, and that a check never panics. On random play,
   checks have to agree with a model that presses `u` and looks.
 - That the tenor and the altos use the same forms of remark.
