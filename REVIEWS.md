@@ -46,3 +46,34 @@ In a scratch copy, every claim was still proved with three slips planted: solvin
 count of hints, `?` always opened #1, and `v` emptied the board. The compiler also let the choice of
 hint learn the tenor by checking a spare game, though that broke proofs. Tests failed on all four.
 README.md now says which parts are only tested.
+
+## 2027-01-06, a second review, at 175f2cc
+I found no new bug. The code hasn't changed, so the bug and the questions above still stand.
+
+### For the owner to decide
+Both start on easy case 1, and both follow NOTES.md.
+- **"Look back" costs hints.** After `4a7b2c6d1e8f3g9h5i???`, two hints have been opened, and the panel
+  says "No more hints. Your tiles agree with every deduction. Press [ to look back over them." That
+  sounds free. But after `[` all the way to #1, and `tgy`, the score is "You took 16 hints".
+- **A stray `n` can lose a case.** The menu's `1` to `3` also move to a spot, and `n` is beside `b` and
+  `h` on the keyboard. So `4a7bn2c`, typed for `4a7b2c`, starts a medium case, and `u` can't bring the
+  old one back. The menu does warn first. The old case's number is no longer shown, so a fresh case
+  can't even be started again.
+
+### What I tried
+I looked where the first review didn't, in the built program, on a terminal, with a separate model.
+- The grades of cases 1001 to 2000 of each grade. A model of the table in README.md finishes every
+  easy and medium one, and gets stuck a grade down on every medium and hard one. No two cases are
+  the same, and the tenor favors no name or spot.
+- The reasons in their 65,037 hints, such as "A1 and B1 can't both be true", and every line of every
+  supposition. Each holds, given what its hint cites. No supposition has more than four steps, and
+  each hint's kind is in its case's list. The most hints in a case was 40, so two digits reach them.
+- 150 random actions in each of 150 cases, before and after solving: `?`, `[`, `]`, `#`, Esc, right
+  and wrong tiles, cancelled questions, and 944 wrong accusations. The order of hints, the remark in
+  each verdict and the score all matched the model.
+- Sixty of the longest hints, at 80 by 24. PgDn shows every word.
+- SIGTERM, SIGHUP, SIGINT and SIGQUIT, which each restore the terminal, and closing the terminal,
+  which ends the program. Stopping and continuing it, and sizes from 1 by 1 to 1000 by 1000.
+- Esc with a quick second key, other terminals' codes for keys, bytes that aren't UTF-8, and keys
+  typed straight after quitting. Backspace lifts a tile, unless the terminal sends it as Ctrl-H.
+- Starting a case from `n` again by its number, which gives the same case.
