@@ -184,6 +184,28 @@ test "Ctrl-G or Shift-Tab backs out of the menu, so a digit then only moves the 
   expect screen_after("an{each("\x07", "\x1b[Z")}1") == screen_after("a1")
 }
 
+test "a second q or a capital Y goes back, and only y quits" {
+  var state = App.new(:easy, 1), session = ui.Session.new((80, 24))
+  for keys in ["4a7bTgqq", "qY"] {
+    session.send_keys(keys)
+    expect render(edit session, edit state) == screen_after("4a7bTg") and not session.has_quit()
+  }
+
+  session.send_keys("qy")
+  _ = render(edit session, edit state)
+  expect session.has_quit()
+}
+
+test "Enter goes back from an accusation, and only y makes it" {
+  expect screen_after("{arrangement}t{each("a", "g")}\r") == screen_after(arrangement)
+  expect panel_after("{arrangement}ta\rtg\rtgy")
+    .contains("You took 0 hints, and made 0 wrong accusations.")
+}
+
+test "Ctrl-Z only goes back from a question that asks for y, and doesn't suspend the game" {
+  expect screen_after("a{each("q", "tg")}\x1a1b") == screen_after("a1b")
+}
+
 // Each row has the keys that open a question or the help, and the characters that answer it.
 const questions = [
   ("-", "abcdefghiABCDEFGHI"),
