@@ -67,6 +67,8 @@ pub fn App.new(grade: Grade, chosen: Int?, take numbers: Rng = random.new(0)) ->
   App { game: Game.new(generator.generate(grade, number)), number, numbers }
 }
 
+pub fn Mode.asks_for_y(self) -> Bool { self is :confirming_accusation(_) | :confirming_quit }
+
 spec fn starts_new_case(mode: Mode, key: Key) -> Bool {
   mode is :choosing_grade and key is :char('1' | '2' | '3')
 }
@@ -86,6 +88,11 @@ spec fn undoes_move(state: App, key: Key) -> Bool {
 pub fn App.press(edit self, key: Key) {
   // The answer is worked out only to make a case, to check the board and to go back.
   claim never uses casebook.lineup_reached except [generator.generate, Game.check, Game.go_back]
+
+  // If a question asks for y, any other key goes back and does nothing else.
+  claim if (old @mode).asks_for_y() and key is not :char('y') {
+    identical(self, App { ..old self, mode: :playing })
+  }
 
   // Only choosing a grade replaces the case, and the new one starts afresh.
   claim if starts_new_case(old @mode, key) {
@@ -164,7 +171,7 @@ pub fn App.press(edit self, key: Key) {
   }
 
   // A confirmed accusation gets a fair verdict, and counts once if it's wrong. No other key counts.
-  claim if old @mode is :confirming_accusation(accused) and key is :char('y') | :enter {
+  claim if old @mode is :confirming_accusation(accused) and key is :char('y') {
     @message is :verdict(named, verdict)
       and named == accused
       and is_fair_verdict(@game.case, @game.board.tiles, accused, verdict)
@@ -176,7 +183,7 @@ pub fn App.press(edit self, key: Key) {
   }
 
   // A confirmed accusation solves the case exactly when it's right, and no other key solves it.
-  claim if old @mode is :confirming_accusation(accused) and key is :char('y') | :enter {
+  claim if old @mode is :confirming_accusation(accused) and key is :char('y') {
     @game.unmasked
       == if is_answer(old @game.case, old @game.board.tiles, accused) {
         accused

@@ -213,12 +213,12 @@ const questions = [
   ("v", "abcdefghiABCDEFGHI"),
   ("T", "abcdefghiABCDEFGHI"),
   ("t", "abcdefghiABCDEFGHI"),
-  ("tg", "y\r"),
+  ("tg", "y"),
   ("#", "0123456789"),
   ("#1", "0123456789\r"),
   ("#12", "\r"),
   ("n", "123"),
-  ("q", "yq"),
+  ("q", "y"),
   ("k", ""),
 ]
 
@@ -238,10 +238,56 @@ test "any key that doesn't answer a question goes back" (key: tui.Key, mods: tui
     session.send_keys("a?")
     before = render(edit session, edit state)
     session.send_keys(opening)
-    expect render(edit session, edit state) != before
+    asking = render(edit session, edit state)
+    expect asking != before and asking.contains("Press y") == (answers == "y")
     session.send_event(:key(key, mods))
     expect render(edit session, edit state) == before
     expect session.has_quit() == (key == :char('c') and mods is :ctrl)
+  }
+}
+
+const named_keys: List<tui.Key> = [
+  :enter,
+  :tab,
+  :backspace,
+  :escape,
+  :up,
+  :down,
+  :left,
+  :right,
+  :home,
+  :end,
+  :page_up,
+  :page_down,
+  :insert,
+  :delete,
+  :function(1),
+]
+
+// Returns each key on the keyboard, both alone and with each of the usual modifiers.
+fn keystrokes() -> List<tui.Event> {
+  keys = named_keys + List.filled_by(95, at => tui.Key.char(Char(u8(' ' + at))))
+  [tui.Mods.plain, :shift, :alt, :ctrl].flat_map(mods => keys.map(key => tui.Event.key(key, mods)))
+}
+
+test "if a question asks for y, every other key but Ctrl-C leaves things as if it wasn't asked" {
+  set_time_limit(120s)
+  (opening, _) = each(questions.filter(((_, answers)) => answers == "y"))
+  var start = App.new(:easy, 1), start_session = ui.Session.new((80, 24))
+  start_session.send_keys("{arrangement}?")
+  _ = render(edit start_session, edit start)
+
+  // The key after it shows that the game is still listening.
+  expected = screen_after("{arrangement}?u")
+  for stroke in keystrokes() {
+    if stroke is :key(:char('y'), :plain) { continue }
+    var state = copy start, session = ui.Session.new((80, 24))
+    session.send_keys(opening)
+    session.send_event(stroke)
+    session.send_keys("u")
+    screen = render(edit session, edit state)
+    expect session.has_quit() == (stroke is :key(:char('c'), :ctrl))
+    if not session.has_quit() { expect screen == expected }
   }
 }
 
