@@ -21,6 +21,7 @@
 11. At most one singer is pencilled in as the tenor, and nobody is marked as both tenor and alto.
 12. Pencilling in a tenor never accuses anyone, moves a tile or changes which hint I get.
 13. A hint looks the same whatever the hidden answer is.
+14. Only `y` confirms a question that asks for `y`.
 
 ## Other rules
 - An accusation needs all nine tiles. A wrong one is counted, and is answered with the first remark
@@ -61,6 +62,8 @@
 - The tenor's remarks are drawn from the same forms as the altos', though not as often each: in
   hard cases, the tenor makes nearly three times as many denials as an alto does. Nobody talks about
   the same pair twice, and no two remarks put the same pair in the same relation.
+- At a question that asks for `y`, every other key goes back and does nothing else. That includes
+  `Y`, Enter and Ctrl-Z, but Ctrl-C quits at once.
 - Nothing is saved. In an unsolved case, `q` asks first and the menu of `n` warns, if the board has
   tiles or marks or `u` could bring some back. Ctrl-C doesn't ask.
 - A grade and a case number always make the same case in one version of the program.

@@ -206,11 +206,11 @@ pub fn App.press(edit self, key: Key) {
   match replace(edit @mode, :playing) {
     :playing => @play(key)
     :choosing(command) => if named_singer(key) is some(singer) { @carry_out(command, singer) }
-    :confirming_accusation(singer) => if key is :char('y') | :enter { @accuse(singer) }
+    :confirming_accusation(singer) => if key is :char('y') { @accuse(singer) }
     :typing_hint_number(digits) => @type_hint_number(digits, key)
     :choosing_grade => if named_grade(key) is some(grade) { self = App.new(grade, none, @numbers) }
     :reading_help => {}
-    :confirming_quit => @has_quit = key is :char('y' | 'q')
+    :confirming_quit => if key is :char('y') { @has_quit = true }
   }
 }
 

@@ -84,10 +84,12 @@ fn pass_keys(edit state: App) {
     :key(key, mods) = event else return false
 
     // A key with a modifier is passed on in case it's Ctrl-C, and PgUp and PgDn scroll the panel.
-    // Like any other key, they back out of a question or clear a check.
+    // Like any other key, they back out of a question or clear a check. If the question asks for y,
+    // only Ctrl-C may do more than that.
     if mods is not :plain or (state.mode is :playing and key is :page_up | :page_down) {
+      is_taken = state.mode.asks_for_y() and event is not :key(:char('c'), :ctrl)
       if state.mode is not :playing or state.is_showing_check() { state.press(:escape) }
-      return false
+      return is_taken
     }
 
     state.press(key)

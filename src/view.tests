@@ -109,7 +109,7 @@ test "accusing the tenor fails if any two tiles have traded places" {
 }
 
 test "the right accusation ends the case" {
-  keys = "{arrangement}taytg\r"
+  keys = "{arrangement}taytgy"
   expect panel_after(keys).starts_with("♪ Solved! Gus is the tenor.")
   expect panel_after(keys)
     .ends_with("You took 0 hints, and made 1 wrong accusation. Press n for a new case.")
