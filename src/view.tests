@@ -206,6 +206,8 @@ test "Ctrl-Z only goes back from a question that asks for y, and doesn't suspend
   expect screen_after("a{each("q", "tg")}\x1a1b") == screen_after("a1b")
 }
 
+test "a stray n doesn't lose the case" { expect screen_after("4a7bn2c") == screen_after("4a7b") }
+
 // Each row has the keys that open a question or the help, and the characters that answer it.
 const questions = [
   ("-", "abcdefghiABCDEFGHI"),
