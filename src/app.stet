@@ -69,6 +69,12 @@ pub fn App.new(grade: Grade, chosen: Int?, take numbers: Rng = random.new(0)) ->
 
 pub fn Mode.asks_for_y(self) -> Bool { self is :confirming_accusation(_) | :confirming_quit }
 
+// The case is unsolved, and has work on the board or work that u could bring back.
+spec fn has_work_to_lose(game: Game) -> Bool {
+  not game.is_solved()
+    and (game.board != Board {} or any earlier in game.history { earlier != Board {} })
+}
+
 spec fn starts_new_case(mode: Mode, key: Key) -> Bool {
   mode is :choosing_grade and key is :char('1' | '2' | '3')
 }
@@ -88,6 +94,11 @@ spec fn undoes_move(state: App, key: Key) -> Bool {
 pub fn App.press(edit self, key: Key) {
   // The answer is worked out only to make a case, to check the board and to go back.
   claim never uses casebook.lineup_reached except [generator.generate, Game.check, Game.go_back]
+
+  // No key quits or replaces a case that has the player's work in it, until they've answered y.
+  claim if has_work_to_lose(old @game) and not ((old @mode).asks_for_y() and key is :char('y')) {
+    identical(@game.case, old @game.case) and @number == old @number and @has_quit == old @has_quit
+  }
 
   // If a question asks for y, any other key goes back and does nothing else.
   claim if (old @mode).asks_for_y() and key is not :char('y') {
@@ -393,11 +404,10 @@ pub fn q_asks_before_losing_work(edit state: App) -> ProofOnly<Bool> {
   claim result
 
   spec game = state.game
-  spec has_work = game.board != Board {} or any earlier in game.history { earlier != Board {} }
   state.press(:char('q'))
 
   proof_only(
-    if has_work and not game.is_solved() {
+    if has_work_to_lose(game) {
       state.mode is :confirming_quit and not state.has_quit
     } else {
       state.has_quit
