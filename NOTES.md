@@ -22,6 +22,8 @@
 12. Pencilling in a tenor never accuses anyone, moves a tile or changes which hint I get.
 13. A hint looks the same whatever the hidden answer is.
 14. Only `y` confirms a question that asks for `y`.
+15. Apart from Ctrl-C, no key quits or replaces an unsolved case that has my work in it, until I've
+    answered `y`.
 
 ## Other rules
 - An accusation needs all nine tiles. A wrong one is counted, and is answered with the first remark
@@ -64,6 +66,7 @@
   the same pair twice, and no two remarks put the same pair in the same relation.
 - At a question that asks for `y`, every other key goes back and does nothing else. That includes
   `Y`, Enter and Ctrl-Z, but Ctrl-C quits at once.
-- Nothing is saved. In an unsolved case, `q` asks first and the menu of `n` warns, if the board has
-  tiles or marks or `u` could bring some back. Ctrl-C doesn't ask.
+- Nothing is saved. An unsolved case has work in it if the board has tiles or marks, or `u` could
+  bring some back. Opened hints alone aren't work. If there's work, `q` asks first, and the menu of
+  `n` warns and then asks once more, naming the grade. Going back returns to the case, not the menu.
 - A grade and a case number always make the same case in one version of the program.

@@ -29,6 +29,7 @@ pub type Mode =
   | confirming_accusation(Singer)
   | typing_hint_number(Text)  // the digits so far
   | choosing_grade
+  | confirming_new_case(Grade)
   | reading_help
   | confirming_quit
 
@@ -67,7 +68,9 @@ pub fn App.new(grade: Grade, chosen: Int?, take numbers: Rng = random.new(0)) ->
   App { game: Game.new(generator.generate(grade, number)), number, numbers }
 }
 
-pub fn Mode.asks_for_y(self) -> Bool { self is :confirming_accusation(_) | :confirming_quit }
+pub fn Mode.asks_for_y(self) -> Bool {
+  self is :confirming_accusation(_) | :confirming_new_case(_) | :confirming_quit
+}
 
 // The case is unsolved, and has work on the board or work that u could bring back.
 spec fn has_work_to_lose(game: Game) -> Bool {
@@ -75,8 +78,13 @@ spec fn has_work_to_lose(game: Game) -> Bool {
     and (game.board != Board {} or any earlier in game.history { earlier != Board {} })
 }
 
-spec fn starts_new_case(mode: Mode, key: Key) -> Bool {
+spec fn chooses_grade(mode: Mode, key: Key) -> Bool {
   mode is :choosing_grade and key is :char('1' | '2' | '3')
+}
+
+spec fn starts_new_case(state: App, key: Key) -> Bool {
+  (chooses_grade(state.mode, key) and not has_work_to_lose(state.game))
+    or (state.mode is :confirming_new_case(_) and key is :char('y'))
 }
 
 spec fn asks_for_hint(mode: Mode, key: Key) -> Bool {
@@ -105,8 +113,15 @@ pub fn App.press(edit self, key: Key) {
     identical(self, App { ..old self, mode: :playing })
   }
 
-  // Only choosing a grade replaces the case, and the new one starts afresh.
-  claim if starts_new_case(old @mode, key) {
+  // If there's work to lose, choosing a grade only asks about it.
+  claim if chooses_grade(old @mode, key) and has_work_to_lose(old @game) {
+    (@mode is :confirming_new_case(grade) and named_grade(key) == grade)
+      and identical(@game, old @game)
+      and @message == old @message
+  }
+
+  // Only choosing a grade, with a y if that's asked for, replaces the case. It then starts afresh.
+  claim if starts_new_case(old self, key) {
     @game.board == Board {}
       and @game.hints_read.is_empty()
       and @game.wrong_accusations == 0
@@ -119,7 +134,7 @@ pub fn App.press(edit self, key: Key) {
   }
 
   // Only the hint keys use up a hint or bring one up, so a pencil mark, !, s or r never does.
-  claim if not asks_for_hint(old @mode, key) and not starts_new_case(old @mode, key) {
+  claim if not asks_for_hint(old @mode, key) and not starts_new_case(old self, key) {
     @game.hints_read == old @game.hints_read
       and if @message is :hint(_) { @message == old @message }
   }
@@ -136,7 +151,7 @@ pub fn App.press(edit self, key: Key) {
     @message is :checked(_)
       and @game.checks_made - old @game.checks_made == (if is_counted { 1 } else { 0 })
       and @game.last_checked == if is_counted { @game.board } else { old @game.last_checked }
-  } else if not starts_new_case(old @mode, key) {
+  } else if not starts_new_case(old self, key) {
     @game.checks_made == old @game.checks_made and @game.last_checked == old @game.last_checked
   }
 
@@ -160,7 +175,7 @@ pub fn App.press(edit self, key: Key) {
 
   // Any change to the board is one move, and u takes back the latest. So the history has only
   // boards that the player really had, and one u reverses going back.
-  claim if starts_new_case(old @mode, key) {
+  claim if starts_new_case(old self, key) {
     @game.history.is_empty()
   } else if undoes_move(old self, key) {
     old @game.history == @game.history + [@game.board]
@@ -189,7 +204,7 @@ pub fn App.press(edit self, key: Key) {
       and @game.board == old @game.board
       and @game.wrong_accusations - old @game.wrong_accusations
         == if verdict is :refuted_by(_) { 1 } else { 0 }
-  } else if not starts_new_case(old @mode, key) {
+  } else if not starts_new_case(old self, key) {
     @game.wrong_accusations == old @game.wrong_accusations
   }
 
@@ -201,12 +216,12 @@ pub fn App.press(edit self, key: Key) {
       } else {
         old @game.unmasked
       }
-  } else if not starts_new_case(old @mode, key) {
+  } else if not starts_new_case(old self, key) {
     @game.unmasked == old @game.unmasked
   }
 
   // A solved case keeps its board and its score, until a new case takes its place.
-  claim if (old @game).is_solved() and not starts_new_case(old @mode, key) {
+  claim if (old @game).is_solved() and not starts_new_case(old self, key) {
     @game.board == old @game.board
       and @game.hints_taken == old @game.hints_taken
       and @game.checks_made == old @game.checks_made
@@ -219,7 +234,10 @@ pub fn App.press(edit self, key: Key) {
     :choosing(command) => if named_singer(key) is some(singer) { @carry_out(command, singer) }
     :confirming_accusation(singer) => if key is :char('y') { @accuse(singer) }
     :typing_hint_number(digits) => @type_hint_number(digits, key)
-    :choosing_grade => if named_grade(key) is some(grade) { self = App.new(grade, none, @numbers) }
+    :choosing_grade => if named_grade(key) is some(grade) {
+      if @game.is_under_way() { @mode = :confirming_new_case(grade) } else { @start_case(grade) }
+    }
+    :confirming_new_case(grade) => if key is :char('y') { @start_case(grade) }
     :reading_help => {}
     :confirming_quit => if key is :char('y') { @has_quit = true }
   }
@@ -227,6 +245,7 @@ pub fn App.press(edit self, key: Key) {
 
 fn App.play(edit self, key: Key) {
   proved require @mode is :playing
+  claim if (old @game).is_solved() { @game.hints_taken == old @game.hints_taken }
 
   findings = @shown_findings()
 
@@ -292,6 +311,8 @@ fn App.carry_out(edit self, command: Command, singer: Singer) {
   }
 }
 
+fn App.start_case(edit self, grade: Grade) { self = App.new(grade, none, @numbers) }
+
 fn App.accuse(edit self, singer: Singer) {
   proved require @mode is :playing
 
@@ -342,12 +363,17 @@ fn App.shown_findings(self) -> Findings? {
 // Whatever key they both press, they're shown the same hint. What the next key acts on stays alike
 // too, except that undo may take back a pencil mark, and q asks before it loses one. A check
 // does look at the marks and the answer, so its result may differ, and so may where r goes back to.
+// If they choose a grade when just one of them has work to lose, only the other starts a new case.
 pub fn keys_ignore_pencil_and_answer(edit a: App, edit b: App, key: Key) -> ProofOnly<Bool> {
   proved require a.game.case.deductions == b.game.case.deductions
   proved require a.game.hints_read == b.game.hints_read, a.game.board.tiles == b.game.board.tiles
   proved require a.game.is_solved() == b.game.is_solved()
   proved require a.cursor == b.cursor, a.mode == b.mode
   proved require a.message == b.message or (a.is_showing_check() and b.is_showing_check())
+  proved require if chooses_grade(a.mode, key) {
+    has_work_to_lose(a.game) == has_work_to_lose(b.game)
+  }
+
   claim result
 
   follows_check = a.mode is :playing and a.is_showing_check()

@@ -57,7 +57,7 @@ test "q asks about a tenor mark, and about work that only u could bring back" {
 }
 
 test "a new case has the chosen grade and a clean board, and its number makes it again" {
-  state = after_typing("a!?n2")
+  state = after_typing("a!?n2y")
   expect state.game.case.grade() == :medium and state.game.board == Board {}
   expect state.game.hints_read.is_empty() and state.message == :briefing
   expect state.game.checks_made == 0
@@ -69,17 +69,17 @@ test "a new case has the chosen grade and a clean board, and its number makes it
 fn checks_after(keys: Str) -> Int { after_typing(keys).game.checks_made }
 
 test checks_after {
-  "!"        => 0
-  "2Cu!"     => 0
-  "2c!"      => 1
-  "Tg!"      => 1
-  "2C!!"     => 1
-  "2C!ssr"   => 1
-  "2C!1eu!"  => 1  // The board is as it was.
-  "2C!r!u!"  => 1  // The check of the empty board didn't count, so it isn't the last.
-  "2C!1e!"   => 2
-  "2C!1e!u!" => 3  // Only the last check is remembered.
-  "2C!n12C!" => 1
+  "!"         => 0
+  "2Cu!"      => 0
+  "2c!"       => 1
+  "Tg!"       => 1
+  "2C!!"      => 1
+  "2C!ssr"    => 1
+  "2C!1eu!"   => 1  // The board is as it was.
+  "2C!r!u!"   => 1  // The check of the empty board didn't count, so it isn't the last.
+  "2C!1e!"    => 2
+  "2C!1e!u!"  => 3  // Only the last check is remembered.
+  "2C!n1y2C!" => 1
 }
 
 // Returns the board, and then the board after each press of u, until u does nothing.

@@ -28,7 +28,7 @@ test "Ctrl-C isn't a success" {
 
 test "Ctrl-C doesn't ask, even if there's work to lose" {
   run_as_written()
-  Stdin.after(1s, each("a", "an", "aq", "ak"))
+  Stdin.after(1s, each("a", "an", "an2", "aq", "atg", "ak"))
   Stdin.after(2s, "\x03")
   expect main() == 130 and Terminal.mode is :normal
 }

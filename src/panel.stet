@@ -42,6 +42,8 @@ pub fn paragraphs(state: App) -> List<Run> {
     :typing_hint_number(digits) =>
       question("Open hint #{digits}", "Type its number, and press Enter.")
     :choosing_grade => grade_menu(state.game)
+    :confirming_new_case(grade) =>
+      question("Lose this case, and start a new {grade} one?", "Press y to start it.")
     :confirming_quit => question("Quit, and lose this case?", "Press y to quit.")
   }
 }

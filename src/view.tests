@@ -51,7 +51,7 @@ test "a case can't be lost to a question that a small terminal hides" {
   session.send_keys("1a")
   before = render(edit session, edit state)
   session.resize((60, 20))
-  session.send_keys(each("qq", "n1"))
+  session.send_keys(each("qq", "qy", "n1", "n1y"))
   _ = render(edit session, edit state)
   session.resize((80, 24))
   expect not session.has_quit() and render(edit session, edit state) == before
@@ -208,6 +208,37 @@ test "Ctrl-Z only goes back from a question that asks for y, and doesn't suspend
 
 test "a stray n doesn't lose the case" { expect screen_after("4a7bn2c") == screen_after("4a7b") }
 
+test "if the menu warns, choosing a grade asks once more, and names it" {
+  (digit, grade) = each((1, "easy"), (2, "medium"), (3, "hard"))
+  expect panel_after("{each("4a7b?", "2C!r", "Tg", "va")}n{digit}")
+    == "Lose this case, and start a new {grade} one? Press y to start it. Any other key goes back."
+}
+
+test "going back from a new case keeps the board, the undos, the score and the hint" {
+  back = each("n2c", "n22", "n2\r")
+  expect screen_after("4a7b?{back}") == screen_after("4a7b?")
+  expect screen_after("4a7b?{back}u") == screen_after("4a7?")
+  expect panel_after("{arrangement}tay!?{back}tgy")
+    .contains("You took 1 hint, and made 1 wrong accusation. You checked your work 1 time.")
+}
+
+test "y starts a case of the grade that was named, with nothing in it to lose" {
+  (digit, grade) = each((1, Grade.easy), (2, :medium), (3, :hard))
+  var state = App.new(:easy, 1), session = ui.Session.new((80, 24))
+  session.send_keys("4a7b?n2cun22n2\rn{digit}y")
+  screen = render(edit session, edit state)
+  expect screen.contains("{grade} case {state.number}") and state.number != 1
+  expect tiles_on(screen).1 == reader.names.join(" ")
+  session.send_keys("q")
+  _ = render(edit session, edit state)
+  expect session.has_quit()
+}
+
+test "if the menu doesn't warn, a grade starts its case at once" {
+  keys = each("?", "2C!rn1\x1buu", "4a7b2c6d1e8f3g9h5itgy")
+  expect screen_after("{keys}n2").contains("medium case")
+}
+
 // Each row has the keys that open a question or the help, and the characters that answer it.
 const questions = [
   ("-", "abcdefghiABCDEFGHI"),
@@ -220,6 +251,7 @@ const questions = [
   ("#1", "0123456789\r"),
   ("#12", "\r"),
   ("n", "123"),
+  ("n1", "y"),
   ("q", "y"),
   ("k", ""),
 ]

@@ -70,6 +70,8 @@ fn mend_slip(terminal: net.Conn, edit screen: tui.Pane) {
   wait_for(terminal, edit screen, "go back 5,00")
   terminal.add("rq".bytes)
   wait_for(terminal, edit screen, "Quit, and lose this case?")
+  terminal.add("qn2".bytes)
+  wait_for(terminal, edit screen, "Lose this case, and start a new medium")
   terminal.add(" #2\r".bytes)
   wait_for(terminal, edit screen, "Hint #2:")
 }
