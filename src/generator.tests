@@ -127,6 +127,20 @@ test "the tenor and the altos use the same forms, both of themselves and of othe
   expect by_tenor == by_altos and by_tenor.size == 2 * Form.all.size
 }
 
+// This is a small sample. slow/denials.stet holds thousands of cases to closer bounds.
+test "in hard cases, the tenor makes some of the denials, and no more than a fifth" {
+  set_time_limit(5m)
+  var by_anyone = 0, by_tenor = 0
+  for number in 1..=30 {
+    made = generate(:hard, number)
+    denials = made.remarks.filter(remark => remark.statement.is_denial)
+    by_anyone += denials.size
+    by_tenor += denials.count(remark => remark.speaker == made.work_out_answer().tenor)
+  }
+
+  expect 0 < 5 * by_tenor <= by_anyone
+}
+
 test "a case lists a kind of reasoning that it uses only inside a supposition" {
   set_time_limit(2m)
   made = generate(:hard, 84)
