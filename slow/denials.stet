@@ -3,6 +3,7 @@
 //
 //     stet build slow/denials.stet -o tmp/denials && tmp/denials
 import cores
+import random
 import /src/generator
 import /src/wording
 
@@ -63,5 +64,8 @@ fn check_cases(title: Str, numbers: [Int]) {
 }
 
 fn main() {
+  seed = Random.below(1_000_000)
+  var rng = random.new(seed)
+  check_cases("1000 fresh cases, seed {seed}", List.filled_by(1000, _ => rng.between(1, 999_999)))
   check_cases("Hard cases 1 to 1000", List.filled_by(1000, at => at + 1))
 }
