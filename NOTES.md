@@ -24,6 +24,7 @@
 14. Only `y` confirms a question that asks for `y`.
 15. Apart from Ctrl-C, no key quits or replaces an unsolved case that has my work in it, until I've
     answered `y`.
+16. In a hard case, the tenor is about as likely to make a denial as an alto is.
 
 ## Other rules
 - An accusation needs all nine tiles. A wrong one is counted, and is answered with the first remark
@@ -61,9 +62,11 @@
   counted. `s` and `r` are free. The solved screen gives the count, unless it's 0.
 - The kinds of reasoning that a case lists are those that its hints use, even inside a supposition.
   Another route may avoid some of them, but not all that belong to its grade.
-- The tenor's remarks are drawn from the same forms as the altos', though not as often each: in
-  hard cases, the tenor makes nearly three times as many denials as an alto does. Nobody talks about
-  the same pair twice, and no two remarks put the same pair in the same relation.
+- The tenor's remarks are drawn from the same forms as the altos'. Nobody talks about the same pair
+  twice, and no two remarks put the same pair in the same relation.
+- Over a thousand hard cases, the shares of tenors and of altos who make a denial are within eight
+  points, and a singer with two is the tenor at most one time in five. A hard case typically starts
+  within half a second, and each of cases 1 to 1000 within five.
 - At a question that asks for `y`, every other key goes back and does nothing else. That includes
   `Y`, Enter and Ctrl-Z, but Ctrl-C quits at once.
 - Nothing is saved. An unsolved case has work in it if the board has tiles or marks, or `u` could

@@ -141,9 +141,27 @@ test "in hard cases, the tenor makes some of the denials, and no more than a fif
   expect 0 < 5 * by_tenor <= by_anyone
 }
 
+// A case is proved to follow its casting, so this covers many cases without having to make them.
+test "in each thousand hard cases, a tenor is cast with about as many denials as an alto" {
+  first = 1 + 10_000 * each(0..100)
+  var tenors = [0; 3], altos = [0; 3]  // how many have no denial, one and two
+  for number in first..first + 1000 {
+    casting = cast_hard_case(number)
+    expect 4 <= Set.of(casting.denials).size <= 5
+    for singer in 0..9 {
+      count = casting.denials.count(id => id / 2 == singer)
+      if singer == casting.tenor { tenors[count] += 1 } else { altos[count] += 1 }
+    }
+  }
+
+  (tenor_share, alto_share) = (F64(tenors[1..].sum()) / 1000.0, F64(altos[1..].sum()) / 8000.0)
+  expect tenor_share > 0.25 and (tenor_share - alto_share).abs() <= 0.08
+  expect 5 * tenors[2] <= tenors[2] + altos[2]
+}
+
 test "a case lists a kind of reasoning that it uses only inside a supposition" {
   set_time_limit(2m)
-  made = generate(:hard, 84)
+  made = generate(:hard, 101)
   expect not made.deductions.any(deduction => deduction.step.move.kind() is :testing)
   expect made.deductions.any(deduction => deduction.trail.any(line => line.move.kind() is :testing))
   expect made.kinds().has(:testing)
@@ -152,4 +170,22 @@ test "a case lists a kind of reasoning that it uses only inside a supposition" {
 test "a number always makes the same case, and another number makes another" {
   expect generate(:easy, 7).remarks == generate(:easy, 7).remarks
   expect generate(:easy, 7).remarks != generate(:easy, 8).remarks
+}
+
+// Returns a hash of the remarks in a grade's first 50 cases.
+fn fingerprint(grade: Grade) -> Int {
+  var hash = 0
+  for number in 1..=50 {
+    for Remark { statement, .. } in generate(grade, number).remarks {
+      for byte in "{statement}".bytes { hash = (31 * hash + byte) % 1_000_000_007 }
+    }
+  }
+
+  hash
+}
+
+// Players pass these cases on by their numbers, so they mustn't change by accident.
+test fingerprint {
+  :easy   => 558_890_464
+  :medium => 57_222_840
 }
