@@ -150,6 +150,20 @@ test "with every tile right, only the hints about the tenor are left" {
   expect panel_after("{arrangement}???").starts_with("No more hints.")
 }
 
+test "the end of the hints offers a look back only once that's free" {
+  keys = "4a7b2c6d1e8f3g9h5i???"
+  expect panel_after(keys)
+    == "No more hints. Your tiles agree with every deduction. Press t to accuse. "
+      + "Hints are free to read once the case is solved."
+  expect panel_after("{keys}tgy").contains("You took 2 hints,")
+  expect panel_after("{keys}tgy?")
+    == "No more hints. Your tiles agree with every deduction. Press [ to look back over them."
+
+  looked_back = "{keys}tgy?{"[".repeat(16)}"
+  expect panel_after(looked_back).starts_with("Hint #1:")
+  expect panel_after("{looked_back}\x1b").contains("You took 2 hints,")
+}
+
 test "every line of a long hint can be scrolled into view" {
   var state = App.new(:hard, 5), session = ui.Session.new((80, 24)), scrolled = 0
   for at in 0..state.game.case.deductions.size {
