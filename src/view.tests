@@ -1,6 +1,6 @@
 // A Session runs the view with no terminal.
 import random
-import ./choir { Remark }
+import ./choir { Remark, Singer }
 import ./facts { Fact }
 import ./model
 import ./nine
@@ -63,6 +63,8 @@ test "a screen of any size can be drawn" {
 
 // The arrangement for easy case 1, whose tenor is Gus.
 const arrangement = "1e2c3g4a5i6d7b8f9h"
+
+fn letter_of(singer: Singer) -> Text { "{Char(u8('a' + singer))}" }
 
 // Returns the panel's words on these lines of the screen, without its line breaks.
 fn panel_words(lines: [Str]) -> Text {
@@ -162,6 +164,25 @@ test "the end of the hints offers a look back only once that's free" {
   looked_back = "{keys}tgy?{"[".repeat(16)}"
   expect panel_after(looked_back).starts_with("Hint #1:")
   expect panel_after("{looked_back}\x1b").contains("You took 2 hints,")
+}
+
+test "the keys that are offered when the hints run out cost nothing" (
+  number: Int,
+  is_solved: Bool,
+) {
+  var state = App.new(:easy, number), session = ui.Session.new((80, 24))
+  (answer, count) = (state.game.case.work_out_answer(), state.game.case.deductions.size)
+  for singer, spot in answer.spots { session.send_keys("{spot + 1}{letter_of(singer)}") }
+  if is_solved { session.send_keys("t{letter_of(answer.tenor)}y") }
+  session.send_keys("?".repeat(count))
+  words = panel_words(render(edit session, edit state).lines()[12..23])
+  offers = words.split_text("Press ").map(part => "{part.first_bytes(1)}")
+  expect words.starts_with("No more hints.") and offers.size > 1
+
+  taken = state.game.hints_taken
+  for key in offers[1..] { session.send_keys("{key.repeat(count)} ") }
+  _ = render(edit session, edit state)
+  expect state.game.hints_taken == taken
 }
 
 test "every line of a long hint can be scrolled into view" {
