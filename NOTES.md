@@ -43,7 +43,8 @@
   that has no hint gets "No such hint", and costs nothing. Any other key only goes back, and that
   includes a third digit, Backspace, and Enter before a digit.
 - Each deduction that's opened counts as one hint, however often it's read. Once a case is
-  solved, its hints can still be read, and they no longer count.
+  solved, its hints can still be read, and they no longer count. So "No more hints" suggests `[`
+  only then, and until then suggests `t`.
 - A slip is a tile on a spot that isn't its singer's, a singer crossed out at their own spot, the
   tenor marked as an alto, or an alto marked as the tenor. `!` says how many there are, in place of
   any hint, or "Nothing to check" if the board is empty. Once a case is solved, `!` does nothing.

@@ -15,10 +15,7 @@ pub fn paragraphs(state: App) -> List<Run> {
     :playing | :reading_help => match state.message {
       :briefing | :verdict(_, :solved) => overview(state.game)
       :hint(at) => hint_page(wording.hint(state.game.case.remarks, state.game.case.deductions, at))
-      :out_of_hints => [
-        heading("No more hints."),
-        plain("Your tiles agree with every deduction. Press [ to look back over them."),
-      ]
+      :out_of_hints => end_of_hints(state.game)
       :no_such_hint => [
         heading("No such hint."),
         plain("This case has hints #1 to #{state.game.case.deductions.size}."),
@@ -85,6 +82,17 @@ fn hint_page(hint: wording.Hint) -> List<Run> {
 
   page.push(plain("It builds on:"))
   page + packed(hint.earlier).map(aside)
+}
+
+// Until the case is solved, looking back would count each hint that the player had skipped.
+fn end_of_hints(game: Game) -> List<Run> {
+  advice = if game.is_solved() {
+    "Press [ to look back over them."
+  } else {
+    "Press t to accuse. Hints are free to read once the case is solved."
+  }
+
+  [heading("No more hints."), plain("Your tiles agree with every deduction. {advice}")]
 }
 
 // Puts as many whole sentences on each line as fit.
