@@ -559,6 +559,13 @@ test "a hint looks just as it would to someone who had no answer, whoever the te
   expect tenors.size == 9
 }
 
+test "a hint's stars look alike while Ada is pencilled in as the tenor" {
+  frame = frame_after("Ta#6\r")
+  expect frame.text().contains("Cal is at 2 or 3.") and starred(frame.text()) == nine.of([1, 2])
+  stars = frame.runs().join([]).filter(run => run.text.contains("*"))
+  expect stars.size == 2 and stars[0] == stars[1]
+}
+
 // Returns the name on each spot, and then the names that are waiting below the risers.
 fn tiles_on(screen: Str) -> (List<Text>, Text) {
   lines = screen.lines()
