@@ -6,6 +6,7 @@ import ./model
 import ./nine
 import ./reader
 import ./reasoning { Grade, Kind }
+import ./slips { Entry }
 import ./solver { Deduction }
 import ./wording
 
@@ -537,26 +538,57 @@ fn with_hint(take screen: tui.Frame, remarks: [Remark], deductions: [Deduction])
   screen
 }
 
+// Types the keys, which mustn't leave anything in the panel, and then opens each hint in turn.
+fn expect_hints_tell_no_more(take state: App, keys: Str, rows: Int = 24) {
+  var session = ui.Session.new((80, rows))
+  case = copy state.game.case
+  session.send_keys(keys)
+  bare = draw(edit session, edit state)
+  for at in 0..case.deductions.size {
+    session.send_keys("#{at + 1}\r")
+    expected = with_hint(bare, case.remarks, case.deductions[..=at])
+    expect draw(edit session, edit state).runs() == expected.runs()
+  }
+}
+
 test "a hint looks just as it would to someone who had no answer, whoever the tenor is" {
   set_time_limit(120s)
   (rows, easy_cases) = (each(24, 50), List.filled_by(30, number => (Grade.easy, number)))
   var tenors = Set<Int>()
   for (grade, number) in easy_cases + [(:medium, 1), (:medium, 173), (:hard, 5)] {
-    var state = App.new(grade, number), session = ui.Session.new((80, rows))
-    case = copy state.game.case
-    tenors.add(case.work_out_answer().tenor)
+    state = App.new(grade, number)
+    tenors.add(state.game.case.work_out_answer().tenor)
 
     // Every other case is checked first, which does work out the answer.
-    session.send_keys(if number % 2 == 0 { "" } else { "1a5b9cDTevf!sz" })
-    bare = draw(edit session, edit state)
-    for at in 0..case.deductions.size {
-      session.send_keys("#{at + 1}\r")
-      expected = with_hint(bare, case.remarks, case.deductions[..=at])
-      expect draw(edit session, edit state).runs() == expected.runs()
-    }
+    expect_hints_tell_no_more(state, if number % 2 == 0 { "" } else { "1a5b9cDTevf!sz" }, rows)
   }
 
   expect tenors.size == 9
+}
+
+fn keys_for(entry: Entry) -> Text {
+  match entry {
+    :tile(singer, spot) => "{spot + 1}{letter_of(singer)}"
+    :cross_out(singer, spot) => "{spot + 1}{letter_of(singer).upper_ascii()}"
+    :alto_mark(singer) => "v{letter_of(singer)}"
+    :tenor_mark(singer) => "T{letter_of(singer)}"
+  }
+}
+
+test "no one tile or mark makes a hint give more of the answer away" {
+  set_time_limit(5m)
+  (state, singer) = (App.new(each(Grade.all), 1), each(0..9))
+  var entries: List<Entry> = [:tenor_mark(singer), :alto_mark(singer)]
+  for spot in 0..9 { entries += [:tile(singer, spot), :cross_out(singer, spot)] }
+  for entry in entries { expect_hints_tell_no_more(state, keys_for(entry)) }
+
+  // Some hint has several stars, so there's something to give away.
+  facts = state.game.case.deductions.map(deduction => deduction.step.fact)
+  expect facts.any(fact => fact is :stands(_, _) and fact.choices() > 1)
+}
+
+test "no mix of tiles and marks gives the answer away" (number: Int, entries: List<Entry>) {
+  expect_hints_tell_no_more(App.new(:easy, number), entries.map(keys_for).join(""))
 }
 
 test "a hint's stars look alike while Ada is pencilled in as the tenor" {
