@@ -1,9 +1,7 @@
 # Notes
 
 ## Open questions about the spec
-- **Should a check count a tenor mark on the wrong singer?** The ticket for `T` doesn't say, and the
-  mark may be only a suspicion. It counts as a slip, since it rules out the answer (rule 8). So a
-  check also tells you whether the singer you've marked is the tenor, as it does for an alto mark.
+None.
 
 ## Rules that must always hold
 1. Exactly one arrangement and one tenor fit the remarks of my case.

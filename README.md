@@ -39,6 +39,9 @@ It needs a terminal of at least 80 by 24. In a smaller one, the game waits and t
 | `r`, after a check | Goes back to your last board without a slip. One `u` reverses that |
 | `u`, `n`, `k`, `q` | Undo, new case, help, quit |
 
+If an unsolved case has your work in it, `q` and `n` ask before they lose it. Only `y` confirms, and
+any other key goes back. Ctrl-C quits at once.
+
 *Beside* is next to each other in a row, and *just left of* adds the side, as the screen shows it.
 *Directly behind* is the same column, one row back. *Somewhere below* is any lower row, in any
 column. A ✓ or ✗ says whether a remark is true of your tiles as they stand. The singer whom you
@@ -65,10 +68,14 @@ together when they have singers in common.
 | | triple clash | Three remarks can't all be true |
 | hard | supposition | A guess at the tenor or a spot leads to a contradiction within four steps |
 
+A *denial* is a remark with "wasn't" or "no lower than". A hard case has four or five, and the tenor
+is as likely to make one as an alto is. Other, smaller leanings in the wording remain. For example,
+a hard case's tenor says "wasn't directly behind" more often, and "no lower than" less often.
+
 ## What's proved, checked and tested
 **Checked on every case before it's shown,** by a search that's proved never to miss a lineup. If
-one of these failed, the program would crash rather than show the case. That it never does is only
-tested.
+one of these failed, the case wouldn't be shown: the program would crash at the start, or keep the
+old case after `n`. That none fails is only tested.
 - Exactly one arrangement and one tenor fit the remarks, with the tenor's all false and the altos'
   all true.
 - The remarks that each hint names, and the earlier deductions that it cites, force its conclusion.
@@ -89,13 +96,19 @@ as "A1 and B1 can't both be true".
   that it doesn't fit.
 - Two players who have the same deductions, hints and tiles get the same hint from the same key,
   whatever their pencil marks. The panel's words for it don't depend on the board, and only `?`,
-  `[`, `]` and Enter after `#` open a hint. (Marks can change which tiles `u` and `r` leave.)
+  `[`, `]` and Enter after `#` open a hint. (Marks can change which tiles `u` and `r` leave, and
+  whether choosing a grade starts a new case at once.)
 - Nobody is marked as both the tenor and an alto. Either mark replaces that singer's other one, and
   leaves the cross-outs and everyone else's alto marks as they were.
 - In an unsolved case, `T` and a letter gives that singer the tenor's mark or takes it away. It
   accuses nobody, moves no tile, and changes neither the hint on the screen nor the next one.
 - `q` asks first exactly when an unsolved case has work on the board, or work that `u` could bring
   back.
+- No key quits or replaces such a case until you've answered `y`, and choosing a grade only asks. If
+  a question asks for `y`, any other key goes back and changes nothing else. Keys with a modifier,
+  such as Ctrl-C, are only tested.
+- A hard case has the tenor and the denials that were picked before any remark was drawn. That
+  they're picked evenly is only tested.
 - Entering a hint's number opens that hint and counts no other. A number with no hint costs nothing.
 - A check counts exactly the tiles and marks that rule out the answer, on the board as it stands. It
   adds one to the score, unless the board is empty or is as it was at the last check that did.
@@ -130,14 +143,16 @@ moves is only tested. No proof rules out a crash or a hang, or covers what's dra
   back from the screen, and checks each sentence.
 - That nothing pieces the answer together some other way to show a hint. On sample cases that have
   each singer as the tenor, every hint's screen has to match, in text and style, one that's drawn
-  without the later deductions. That's tried on just two boards, one empty and one in mid-play.
+  without the later deductions. On a case of each grade, that's tried on all 180 boards that have
+  one tile or mark. Boards with more are only sampled.
 - The rest of the keys and the screen: which singer a letter means, typing a hint's digits, the
-  order of hints, your answer when `q` asks, the warning in the menu of `n`, and how the tiles,
+  order of hints, that `y` then quits, the warning in the menu of `n`, and how the tiles,
   marks, ticks, stars, slips and score are drawn, colored and worded.
 - That slips of the same age go alphabetically, and that a check never panics. On random play,
   checks have to agree with a model that presses `u` and looks.
 - That the tenor and the altos use the same forms of remark.
 - That making a case succeeds promptly. A hard one typically takes a tenth of a second.
+  slow/denials.stet, which is run by hand, times 2,000 hard cases and counts their denials.
 
 ## The code
 All of it is in src/.
