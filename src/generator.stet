@@ -152,10 +152,6 @@ fn draw_remark(
       invariant every found in suitable { is_suitable(found, lineup, speaker, is_denial, earlier) }
 
       for object in 0..9 {
-        invariant every found in suitable {
-          is_suitable(found, lineup, speaker, is_denial, earlier)
-        }
-
         statement = Statement {
           subject,
           relation: form.relation,
