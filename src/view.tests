@@ -361,6 +361,22 @@ test "if a question asks for y, every other key but Ctrl-C leaves things as if i
   }
 }
 
+// The claims on App.press can't see a key that the view keeps from it, as it does with a modifier.
+test "wherever it's pressed, no key but Ctrl-C or a y that's asked for loses a case's work" {
+  set_time_limit(120s)
+  (opening, answers) = each(questions[..] + [("", ""), ("?", ""), ("!", "")])
+  start = App.new(:easy, 1)
+  for stroke in keystrokes() {
+    if answers == "y" and stroke is :key(:char('y'), :plain) { continue }
+    var state = copy start, session = ui.Session.new((80, 24))
+    session.send_keys("4a7b{opening}")
+    session.send_event(stroke)
+    _ = render(edit session, edit state)
+    expect session.has_quit() == (stroke is :key(:char('c'), :ctrl))
+    expect state.game.case.remarks == start.game.case.remarks and state.game.is_under_way()
+  }
+}
+
 const all_keys = "abcdefghiABCDEFGHI123456789xu-|vTtyk?[]!sr#0\x1b\r\x7f"
 
 test "whatever is typed, the case can still be finished" (choices: List<u8>) {
