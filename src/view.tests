@@ -242,6 +242,10 @@ test "Ctrl-Z only goes back from a question that asks for y, and doesn't suspend
   expect screen_after("a{each("q", "tg")}\x1a1b") == screen_after("a1b")
 }
 
+test "the keypad's 5 goes back from a question, even with Num Lock off" {
+  expect screen_after("4a7b?{each("q", "n2", "ta")}\x1b[E") == screen_after("4a7b?")
+}
+
 test "a stray n doesn't lose the case" { expect screen_after("4a7bn2c") == screen_after("4a7b") }
 
 test "if the menu warns, choosing a grade asks once more, and names it" {
