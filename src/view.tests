@@ -320,6 +320,19 @@ test "any key that doesn't answer a question goes back" (key: tui.Key, mods: tui
   }
 }
 
+// A terminal can send anything for a key that the library has no name for.
+test "a key with no name only goes back from a question, or clears a check" (sent: List<u8>) {
+  start = App.new(:easy, 1)
+  for opening in questions.map(question => question.0) + ["", "!", "!s"] {
+    var state = copy start, session = ui.Session.new((80, 24))
+    session.send_keys(if opening.starts_with("!") { "a" } else { "a?" })
+    before = render(edit session, edit state)
+    session.send_keys(opening)
+    session.send_event(:unknown(sent))
+    expect render(edit session, edit state) == before and not session.has_quit()
+  }
+}
+
 const named_keys: List<tui.Key> = [
   :enter,
   :tab,
