@@ -88,7 +88,7 @@ fn pass_keys(edit state: App) {
     // only Ctrl-C may do more than that.
     if mods is not :plain or (state.mode is :playing and key is :page_up | :page_down) {
       is_taken = state.mode.asks_for_y() and event is not :key(:char('c'), :ctrl)
-      if state.mode is not :playing or state.is_showing_check() { state.press(:escape) }
+      back_out(edit state)
       return is_taken
     }
 
@@ -96,6 +96,17 @@ fn pass_keys(edit state: App) {
     if state.has_quit { ui.quit() }
     true
   })
+
+  // A key that has no name, such as the keypad's 5 with Num Lock off, can't be intercepted.
+  ui.on_event(event => {
+    if event is :unknown(_) { back_out(edit state) }
+    false
+  })
+}
+
+// Closes a question or clears a check. Unlike Esc, this never closes a hint.
+fn back_out(edit state: App) {
+  if state.mode is not :playing or state.is_showing_check() { state.press(:escape) }
 }
 
 fn case_screen(state: App) {
