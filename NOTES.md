@@ -68,6 +68,7 @@ None.
   within half a second, and each of cases 1 to 1000 within five.
 - At a question that asks for `y`, every other key goes back and does nothing else. That includes
   `Y`, Enter and Ctrl-Z, but Ctrl-C quits at once.
+- Text that the terminal marks as pasted isn't taken as keys. It's ignored, and a question stays up.
 - Nothing is saved. An unsolved case has work in it if the board has tiles or marks, or `u` could
   bring some back. Opened hints alone aren't work. If there's work, `q` asks first, and the menu of
   `n` warns and then asks once more, naming the grade. Going back returns to the case, not the menu.

@@ -105,8 +105,9 @@ as "A1 and B1 can't both be true".
 - `q` asks first exactly when an unsolved case has work on the board, or work that `u` could bring
   back.
 - No key quits or replaces such a case until you've answered `y`, and choosing a grade only asks. If
-  a question asks for `y`, any other key goes back and changes nothing else. Keys with a modifier,
-  such as Ctrl-C, are only tested.
+  a question asks for `y`, any other key goes back and changes nothing else. That the screen
+  passes your keys on is only tested, and so are Ctrl-C, other keys with a modifier, and unusual
+  ones such as the keypad's 5 with Num Lock off.
 - A hard case has the tenor and the denials that were picked before any remark was drawn. That
   they're picked evenly is only tested.
 - Entering a hint's number opens that hint and counts no other. A number with no hint costs nothing.
