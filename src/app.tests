@@ -1,5 +1,6 @@
 import ./choir { Lineup }
 import ./model
+import ./samples { letter_of }
 
 fn App.type_in(edit self, keys: Str) {
   for key in keys.chars { @press(:char(key)) }
@@ -121,7 +122,7 @@ fn expected_report(state: App, boards: [Board], answer: Lineup) -> Report {
 // Returns the keys for a move. Tiles are often right, so that slips come and go.
 fn random_move(edit rng: Rng, answer: Lineup) -> Text {
   singer = rng.below(9)
-  (spot, letter) = (rng.between(1, 9), "{Char(u8('a' + singer))}")
+  (spot, letter) = (rng.between(1, 9), letter_of(singer))
   moves = [
     "{answer.spots[singer] + 1}{letter}",
     "{answer.spots[singer] + 1}{letter}",

@@ -1,4 +1,4 @@
-// Short ways for tests to write remarks and facts.
+// Short ways for tests to write remarks, facts and keys.
 import ./choir { Relation, Remark, Singer, Spot, Statement }
 import ./facts { Fact }
 import ./nine
@@ -13,6 +13,9 @@ pub fn denial(speaker: Singer, subject: Singer, relation: Relation, object: Sing
 
 pub fn stands(singer: Singer, spots: [Spot]) -> Fact { :stands(singer, nine.of(spots)) }
 pub fn tenor_among(singers: [Singer]) -> Fact { :tenor_among(nine.of(singers)) }
+
+// Returns the key for this singer's tile.
+pub fn letter_of(singer: Singer) -> Text { "{Char(u8('a' + singer))}" }
 
 // A case that was made by hand. Singer n stands at spot n, and singer 8 is the tenor.
 pub const plain_remarks: List<Remark> = [

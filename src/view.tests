@@ -1,4 +1,3 @@
-// A Session runs the view with no terminal.
 import random
 import ./choir { Remark, Singer }
 import ./facts { Fact }
@@ -6,24 +5,14 @@ import ./model
 import ./nine
 import ./reader
 import ./reasoning { Grade, Kind }
+import ./samples { letter_of }
+import ./screen/player {
+  Player, arrangement, page_down, panel_after, panel_top, panel_words, player_after, screen_after,
+  testimony_end, testimony_top,
+}
 import ./slips { Entry }
 import ./solver { Deduction }
 import ./wording
-
-fn draw(edit session: ui.Session, edit state: App) -> tui.Frame {
-  session.render((edit provider) => with ui.View = edit provider { show(edit state) })
-}
-
-fn render(edit session: ui.Session, edit state: App) -> Text {
-  draw(edit session, edit state).text()
-}
-
-// Returns the text on the screen after these keys are typed.
-fn screen_after(keys: Str, size: (Int, Int) = (80, 24)) -> Text {
-  var state = App.new(:easy, 1), session = ui.Session.new(size)
-  session.send_keys(keys, uses_alt: false)
-  render(edit session, edit state)
-}
 
 test "the remarks, tiles and pencil marks are all on the screen" {
   lines = screen_after("1a2b5cD6ED-Fvg").lines().map(line => "{line}")
@@ -43,46 +32,23 @@ test "a remark is marked true or false of the tiles" {
 }
 
 test "a small terminal is told what size it needs" {
-  expect screen_after("", (79, 24)).contains("at least 80 by 24")
-  expect screen_after("", (80, 23)).contains("at least 80 by 24")
+  expect Player(size: each((79, 24), (80, 23))).screen().contains("at least 80 by 24")
 }
 
 test "a case can't be lost to a question that a small terminal hides" {
-  var state = App.new(:easy, 1), session = ui.Session.new((80, 24))
-  session.send_keys("1a")
-  before = render(edit session, edit state)
-  session.resize((60, 20))
-  session.send_keys(each("qq", "qy", "n1", "n1y"))
-  _ = render(edit session, edit state)
-  session.resize((80, 24))
-  expect not session.has_quit() and render(edit session, edit state) == before
+  var player = player_after("1a")
+  before = player.screen()
+  player.resize((60, 20))
+  player.type_in(each("qq", "qy", "n1", "n1y"))
+  player.resize((80, 24))
+  expect not player.has_quit() and player.screen() == before
 }
 
 test "a screen of any size can be drawn" {
-  expect screen_after("a", (each(0, 1, 80, 300), each(0, 1, 24, 90))).lines().size <= 90
+  var player = Player(size: (each(0, 1, 80, 300), each(0, 1, 24, 90)))
+  player.type_in("a")
+  expect player.screen().lines().size <= 90
 }
-
-// The arrangement for easy case 1, whose tenor is Gus.
-const arrangement = "1e2c3g4a5i6d7b8f9h"
-
-fn letter_of(singer: Singer) -> Text { "{Char(u8('a' + singer))}" }
-
-// Returns the panel's words on these lines of the screen, without its line breaks.
-fn panel_words(lines: [Str]) -> Text {
-  var words = List<Text>()
-  for line in lines {
-    var text = ""
-    for column, letter in line.char_list() {
-      if column >= risers.width { text.push_char(letter) }
-    }
-
-    for word in text.words() { words.push(word) }
-  }
-
-  words.join(" ")
-}
-
-fn panel_after(keys: Str) -> Text { panel_words(screen_after(keys).lines()[12..23]) }
 
 test "an accusation needs every tile, and then a confirmation" {
   expect panel_after("tgy").starts_with("Not yet.")
@@ -93,20 +59,20 @@ test "an accusation needs every tile, and then a confirmation" {
 test "a wrong accusation is answered with a remark, until the next key" {
   expect panel_after("{arrangement}tay")
     .starts_with("Your case against Ada falls flat. The tenor always lies, but A1 is true")
-  expect panel_after("{arrangement}ftgy").contains("Ada would be an alto, but A1 is false")
+  expect panel_after("{arrangement}9ftgy").contains("Ada would be an alto, but A1 is false")
   expect panel_after("{arrangement}tay1") == panel_after("")
 }
 
 test "each singer can be accused, and only the tenor is unmasked" {
-  name = each(reader.names)
-  keys = "{arrangement}t{name.first_bytes(1).lower_ascii()}"
+  singer = each(0..9)
+  (name, keys) = (reader.names[singer], "{arrangement}t{letter_of(singer)}")
   expect panel_after(keys).starts_with("Accuse {name}?")
   verdict = if name == "Gus" { "♪ Solved! Gus " } else { "Your case against {name} falls flat." }
   expect panel_after("{keys}y").starts_with(verdict)
 }
 
 test "accusing the tenor fails if any two tiles have traded places" {
-  (spot, letter) = (each(1..=9), each("abcdefghi".char_list()))
+  (spot, letter) = (each(1..=9), letter_of(each(0..9)))
   if arrangement.contains("{spot}{letter}") { return }
   expect panel_after("{arrangement}{spot}{letter}tgy").starts_with("Your case against Gus falls")
 }
@@ -154,7 +120,7 @@ test "with every tile right, only the hints about the tenor are left" {
 }
 
 test "the end of the hints offers a look back only once that's free" {
-  keys = "4a7b2c6d1e8f3g9h5i???"
+  keys = "{arrangement}???"
   expect panel_after(keys)
     == "No more hints. Your tiles agree with every deduction. Press t to accuse. "
       + "Hints are free to read once the case is solved."
@@ -171,32 +137,31 @@ test "the keys that are offered when the hints run out cost nothing" (
   number: Int,
   is_solved: Bool,
 ) {
-  var state = App.new(:easy, number), session = ui.Session.new((80, 24))
-  (answer, count) = (state.game.case.work_out_answer(), state.game.case.deductions.size)
-  for singer, spot in answer.spots { session.send_keys("{spot + 1}{letter_of(singer)}") }
-  if is_solved { session.send_keys("t{letter_of(answer.tenor)}y") }
-  session.send_keys("?".repeat(count))
-  words = panel_words(render(edit session, edit state).lines()[12..23])
+  var player = Player(App.new(:easy, number))
+  case = copy player.state.game.case
+  (answer, count) = (case.work_out_answer(), case.deductions.size)
+  for singer, spot in answer.spots { player.type_in("{spot + 1}{letter_of(singer)}") }
+  if is_solved { player.type_in("t{letter_of(answer.tenor)}y") }
+  player.type_in("?".repeat(count))
+  words = player.panel()
   offers = words.split_text("Press ").map(part => "{part.first_bytes(1)}")
   expect words.starts_with("No more hints.") and offers.size > 1
 
-  taken = state.game.hints_taken
-  for key in offers[1..] { session.send_keys("{key.repeat(count)} ") }
-  _ = render(edit session, edit state)
-  expect state.game.hints_taken == taken
+  taken = player.state.game.hints_taken
+  for key in offers[1..] { player.type_in("{key.repeat(count)} ") }
+  expect player.state.game.hints_taken == taken
 }
 
 test "every line of a long hint can be scrolled into view" {
-  var state = App.new(:hard, 5), session = ui.Session.new((80, 24)), scrolled = 0
-  for at in 0..state.game.case.deductions.size {
-    session.send_keys("?")
-    var seen = render(edit session, edit state)
-    expect seen.contains("Hint #{at + 1}:")
-    session.send_keys("\x1b[6~")
-    next_page = render(edit session, edit state)
-    if next_page != seen { scrolled += 1 }
-    seen += next_page
-    for cited in state.game.case.deductions[at].earlier { expect seen.contains("#{cited + 1} ") }
+  var player = Player(App.new(:hard, 5)), scrolled = 0
+  for at, deduction in copy player.state.game.case.deductions {
+    player.type_in("?")
+    first_page = player.screen()
+    expect first_page.contains("Hint #{at + 1}:")
+    player.type_in(page_down)
+    if player.screen() != first_page { scrolled += 1 }
+    seen = first_page + player.screen()
+    for cited in deduction.earlier { expect seen.contains("#{cited + 1} ") }
   }
 
   expect scrolled > 0
@@ -205,7 +170,7 @@ test "every line of a long hint can be scrolled into view" {
 test "the help and the menu of grades fit on the screen" {
   expect screen_after("k").contains("Press any key to go back.")
   expect not screen_after(each("", "k", "n", "?")).contains("…")
-  expect screen_after(each("ka", "k\x1b[6~")) == screen_after("")
+  expect screen_after(each("ka", "k{page_down}")) == screen_after("")
   expect panel_after("an").starts_with("Leave this case for a new one? 1 easy")
   expect panel_after("n").ends_with("3 hard Adds supposition. Any other key goes back.")
 }
@@ -221,15 +186,14 @@ test "Ctrl-G or Shift-Tab backs out of the menu, so a digit then only moves the 
 }
 
 test "a second q or a capital Y goes back, and only y quits" {
-  var state = App.new(:easy, 1), session = ui.Session.new((80, 24))
+  var player = Player()
   for keys in ["4a7bTgqq", "qY"] {
-    session.send_keys(keys)
-    expect render(edit session, edit state) == screen_after("4a7bTg") and not session.has_quit()
+    player.type_in(keys)
+    expect player.screen() == screen_after("4a7bTg") and not player.has_quit()
   }
 
-  session.send_keys("qy")
-  _ = render(edit session, edit state)
-  expect session.has_quit()
+  player.type_in("qy")
+  expect player.has_quit()
 }
 
 test "Enter goes back from an accusation, and only y makes it" {
@@ -264,18 +228,15 @@ test "going back from a new case keeps the board, the undos, the score and the h
 
 test "y starts a case of the grade that was named, with nothing in it to lose" {
   (digit, grade) = each((1, Grade.easy), (2, :medium), (3, :hard))
-  var state = App.new(:easy, 1), session = ui.Session.new((80, 24))
-  session.send_keys("4a7b?n2cun22n2\rn{digit}y")
-  screen = render(edit session, edit state)
-  expect screen.contains("{grade} case {state.number}") and state.number != 1
-  expect tiles_on(screen).1 == reader.names.join(" ")
-  session.send_keys("q")
-  _ = render(edit session, edit state)
-  expect session.has_quit()
+  var player = player_after("4a7b?n2cun22n2\rn{digit}y")
+  expect player.screen().contains("{grade} case {player.state.number}") and player.state.number != 1
+  expect tiles_on(player.screen()).1 == reader.names.join(" ")
+  player.type_in("q")
+  expect player.has_quit()
 }
 
 test "if the menu doesn't warn, a grade starts its case at once" {
-  keys = each("?", "2C!rn1\x1buu", "4a7b2c6d1e8f3g9h5itgy")
+  keys = each("?", "2C!rn1\x1buu", "{arrangement}tgy")
   expect screen_after("{keys}n2").contains("medium case")
 }
 
@@ -307,16 +268,15 @@ test "any key that doesn't answer a question goes back" (key: tui.Key, mods: tui
 
     if is_answer and mods is :plain { continue }
 
-    // Each question has its own session, since one that Ctrl-Z suspends takes no more keys.
-    var state = copy start, session = ui.Session.new((80, 24))
-    session.send_keys("a?")
-    before = render(edit session, edit state)
-    session.send_keys(opening)
-    asking = render(edit session, edit state)
-    expect asking != before and asking.contains("Press y") == (answers == "y")
-    session.send_event(:key(key, mods))
-    expect render(edit session, edit state) == before
-    expect session.has_quit() == (key == :char('c') and mods is :ctrl)
+    // Each question has its own player, since one that Ctrl-Z suspends takes no more keys.
+    var player = Player(start)
+    player.type_in("a?")
+    before = player.screen()
+    player.type_in(opening)
+    expect player.screen() != before and player.screen().contains("Press y") == (answers == "y")
+    player.send(:key(key, mods))
+    expect player.screen() == before
+    expect player.has_quit() == (key == :char('c') and mods is :ctrl)
   }
 }
 
@@ -324,12 +284,12 @@ test "any key that doesn't answer a question goes back" (key: tui.Key, mods: tui
 test "a key with no name only goes back from a question, or clears a check" (sent: List<u8>) {
   start = App.new(:easy, 1)
   for opening in questions.map(question => question.0) + ["", "!", "!s"] {
-    var state = copy start, session = ui.Session.new((80, 24))
-    session.send_keys(if opening.starts_with("!") { "a" } else { "a?" })
-    before = render(edit session, edit state)
-    session.send_keys(opening)
-    session.send_event(:unknown(sent))
-    expect render(edit session, edit state) == before and not session.has_quit()
+    var player = Player(start)
+    player.type_in(if opening.starts_with("!") { "a" } else { "a?" })
+    before = player.screen()
+    player.type_in(opening)
+    player.send(:unknown(sent))
+    expect player.screen() == before and not player.has_quit()
   }
 }
 
@@ -360,21 +320,17 @@ fn keystrokes() -> List<tui.Event> {
 test "if a question asks for y, every other key but Ctrl-C leaves things as if it wasn't asked" {
   set_time_limit(120s)
   (opening, _) = each(questions.filter(((_, answers)) => answers == "y"))
-  var start = App.new(:easy, 1), start_session = ui.Session.new((80, 24))
-  start_session.send_keys("{arrangement}?")
-  _ = render(edit start_session, edit start)
+  start = player_after("{arrangement}?{opening}")
 
   // The key after it shows that the game is still listening.
   expected = screen_after("{arrangement}?u")
   for stroke in keystrokes() {
     if stroke is :key(:char('y'), :plain) { continue }
-    var state = copy start, session = ui.Session.new((80, 24))
-    session.send_keys(opening)
-    session.send_event(stroke)
-    session.send_keys("u")
-    screen = render(edit session, edit state)
-    expect session.has_quit() == (stroke is :key(:char('c'), :ctrl))
-    if not session.has_quit() { expect screen == expected }
+    var player = copy start
+    player.send(stroke)
+    player.type_in("u")
+    expect player.has_quit() == (stroke is :key(:char('c'), :ctrl))
+    if not player.has_quit() { expect player.screen() == expected }
   }
 }
 
@@ -382,15 +338,14 @@ test "if a question asks for y, every other key but Ctrl-C leaves things as if i
 test "wherever it's pressed, no key but Ctrl-C or a y that's asked for loses a case's work" {
   set_time_limit(120s)
   (opening, answers) = each(questions[..] + [("", ""), ("?", ""), ("!", "")])
-  start = App.new(:easy, 1)
+  start = player_after("4a7b{opening}")
   for stroke in keystrokes() {
     if answers == "y" and stroke is :key(:char('y'), :plain) { continue }
-    var state = copy start, session = ui.Session.new((80, 24))
-    session.send_keys("4a7b{opening}")
-    session.send_event(stroke)
-    _ = render(edit session, edit state)
-    expect session.has_quit() == (stroke is :key(:char('c'), :ctrl))
-    expect state.game.case.remarks == start.game.case.remarks and state.game.is_under_way()
+    var player = copy start
+    player.send(stroke)
+    expect player.has_quit() == (stroke is :key(:char('c'), :ctrl))
+    game = player.state.game
+    expect game.case.remarks == start.state.game.case.remarks and game.is_under_way()
   }
 }
 
@@ -408,28 +363,24 @@ test "whatever is typed, the case can still be finished" (choices: List<u8>) {
 const sizes = [(80, 24), (120, 40), (79, 24), (80, 23), (200, 10), (40, 60)]
 
 test "a key counts exactly when the game is on the screen" (steps: List<(u8, u8)>) {
-  var resized = App.new(:easy, 1), session = ui.Session.new((80, 24))
-  var steady = copy resized, steady_session = ui.Session.new((80, 24))
+  var resized = Player(), steady = Player()
   keys = "{all_keys}nq".char_list()
   for (size, choice) in steps.first_items(30) {
     key = "{keys[choice % keys.size]}"
-    session.resize(sizes[size % sizes.size])
-    is_shown = not render(edit session, edit resized).starts_with("Please make the terminal")
-    session.send_keys(key)
-    if is_shown { steady_session.send_keys(key) }
+    resized.resize(sizes[size % sizes.size])
+    if not resized.screen().starts_with("Please make the terminal") { steady.type_in(key) }
+    resized.type_in(key)
 
-    _ = render(edit session, edit resized)
-    session.resize((80, 24))
-    expect render(edit session, edit resized) == render(edit steady_session, edit steady)
-    expect session.has_quit() == steady_session.has_quit()
-    if session.has_quit() { return }
+    resized.resize((80, 24))
+    expect resized.screen() == steady.screen() and resized.has_quit() == steady.has_quit()
+    if resized.has_quit() { return }
   }
 }
 
 // Reads the remarks from a screen that has no tiles on it.
 fn remarks_on(screen: Str) -> List<Remark> {
   var remarks = List<Remark>()
-  for speaker, line in screen.lines()[2..11] {
+  for speaker, line in screen.lines()[testimony_top..testimony_end] {
     for place, part in sentences(line.trim_prefix(" {reader.names[speaker]}?")) {
       expect reader.labels_in(part) == [2 * speaker + place]
       remarks.push(Remark { speaker, statement: reader.statement(part[2..], speaker) })
@@ -449,7 +400,7 @@ fn starred(screen: Str) -> nine.Nine { nine.matching(spot => screen.contains("{s
 // been argued from the remarks on the screen and the conclusions of earlier hints.
 fn read_hint(screen: Str, earlier: [Fact]) -> Fact {
   lines = screen.lines()
-  (body, footnotes) = panel_words(lines[13..lines.size - 1]).cut_text("It builds on:")
+  (body, footnotes) = panel_words(lines[panel_top + 1..lines.size - 1]).cut_text("It builds on:")
   cited = sentences(footnotes else "").map(footnote => {
     (label, some(words)) = footnote.cut(' ') else panic("no such footnote: {footnote}")
     number = label.trim_prefix("#").to_int() else panic("no such hint: {label}")
@@ -471,12 +422,13 @@ test "a player who has only the screen can check each sentence of each hint" {
   var numbers = List.filled_by(count, number => number), titles = Set<Text>()
   if grade is :medium { numbers.push(173) }  // Only one case in several hundred takes crowding.
   for number in numbers {
-    var state = App.new(grade, number), session = ui.Session.new((80, 50)), facts = List<Fact>()
-    expect remarks_on(render(edit session, edit state)) == state.game.case.remarks
-    for at, deduction in copy state.game.case.deductions {
-      session.send_keys("?")
-      screen = render(edit session, edit state)
-      titles.add(panel_words(screen.lines()[12..13]).trim_prefix("Hint #{at + 1}: "))
+    var player = Player(App.new(grade, number), (80, 50)), facts = List<Fact>()
+    case = copy player.state.game.case
+    expect remarks_on(player.screen()) == case.remarks
+    for at, deduction in case.deductions {
+      player.type_in("?")
+      screen = player.screen()
+      titles.add(panel_words([screen.lines()[panel_top]]).trim_prefix("Hint #{at + 1}: "))
       facts.push(read_hint(screen, facts))
       expect facts[at] == deduction.step.fact
     }
@@ -489,39 +441,33 @@ test "a player who has only the screen can check each sentence of each hint" {
 }
 
 // Returns all that the screen says about a hint: its words, its stars and the remarks it picks out.
-fn hint_on(frame: tui.Frame) -> (Text, nine.Nine, List<Size>) {
-  screen = frame.text()
-  picked_out = frame.runs()[2..11].join([]).filter(run => run.style.reverse)
-  (
-    panel_words(screen.lines()[12..23]),
-    starred(screen),
-    picked_out.flat_map(run => reader.labels_in(run.text)),
-  )
+fn hint_on(player: Player) -> (Text, nine.Nine, List<Size>) {
+  runs = player.frame.runs()[testimony_top..testimony_end].join([])
+  picked_out = runs.filter(run => run.style.reverse).flat_map(run => reader.labels_in(run.text))
+  (player.panel(), starred(player.screen()), picked_out)
 }
 
 test "pencil marks, however many and whenever they're made, change nothing in a hint" {
-  var rng = random.new(each(0..4))
-  var clean = App.new(:easy, 1), clean_session = ui.Session.new((80, 24))
-  var marked = copy clean, marked_session = ui.Session.new((80, 24))
+  var rng = random.new(each(0..4)), clean = Player(), marked = Player()
   for _ in 0..60 {
     // A mark that's made twice is rubbed out, so each singer's marks come and go.
     for _ in 0..rng.below(6) {
-      (spot, letter) = (rng.between(1, 9), Char(u8('a' + rng.below(9))))
+      (spot, letter) = (rng.between(1, 9), letter_of(rng.below(9)))
       command = ["v", "T", "-", "|"].get(rng.below(5))
-      mark = if command is some(key) { "{key}{letter}" } else { "{letter}".upper_ascii() }
-      marked_session.send_keys("{spot}{mark}")
+      mark = if command is some(key) { "{key}{letter}" } else { letter.upper_ascii() }
+      marked.type_in("{spot}{mark}")
     }
 
-    tile = "{rng.between(1, 9)}{Char(u8('a' + rng.below(9)))}"
+    tile = "{rng.between(1, 9)}{letter_of(rng.below(9))}"
     keys = ["?", "?", "[", "]", "{tile}?"][rng.below(5)]
-    clean_session.send_keys(keys)
-    marked_session.send_keys(keys)
-    shown = hint_on(draw(edit marked_session, edit marked))
-    expect shown == hint_on(draw(edit clean_session, edit clean))
-    if clean.shown_hint() is some(hint) { expect shown.2 == hint.remarks }
+    clean.type_in(keys)
+    marked.type_in(keys)
+    shown = hint_on(marked)
+    expect shown == hint_on(clean)
+    if clean.state.shown_hint() is some(hint) { expect shown.2 == hint.remarks }
   }
 
-  expect marked.game.board.pencil != clean.game.board.pencil
+  expect marked.state.game.board.pencil != clean.state.game.board.pencil
 }
 
 // Draws the last of these deductions as a hint, over a screen that has none. It's given no later
@@ -531,12 +477,12 @@ fn with_hint(take screen: tui.Frame, remarks: [Remark], deductions: [Deduction])
   bright = Style { color: :yellow, bold: true }
   if deduction.step.fact is :stands(_, spots) {
     for spot in spots.list() {
-      screen.put(5 + 11 * (spot % 3), 13 + 3 * (spot / 3), "*", bright)
+      screen.put(5 + 11 * (spot % 3), panel_top + 1 + 3 * (spot / 3), "*", bright)
     }
   }
 
   for id in deduction.remarks {
-    (left, row) = (7 + 37 * (id % 2), 2 + id / 2)
+    (left, row) = (7 + 37 * (id % 2), testimony_top + id / 2)
     screen.put(left, row, wording.remark_label(remarks, id), Style { ..bright, reverse: true })
     screen.put(left + 5, row, wording.quote(remarks[id]), Style { color: :yellow })
   }
@@ -548,8 +494,8 @@ fn with_hint(take screen: tui.Frame, remarks: [Remark], deductions: [Deduction])
     if is_room { footnotes[footnotes.size - 1].add("  {note}") } else { footnotes.push(note) }
   }
 
-  var page = ui.Session.new((39, screen.rows - 13))
-  screen.put_frame(41, 12, page.render((edit provider) => with ui.View = edit provider {
+  var page = ui.Session.new((39, screen.rows - 1 - panel_top))
+  screen.put_frame(41, panel_top, page.render((edit provider) => with ui.View = edit provider {
     ui.scroll("hint", takes_focus: false, () => {
       ui.text(hint.title, style: Style { color: :cyan, bold: true })
       ui.text(hint.conclusion, style: bright)
@@ -572,15 +518,14 @@ fn with_hint(take screen: tui.Frame, remarks: [Remark], deductions: [Deduction])
 }
 
 // Types the keys, which mustn't leave anything in the panel, and then opens each hint in turn.
-fn expect_hints_tell_no_more(take state: App, keys: Str, rows: Int = 24) {
-  var session = ui.Session.new((80, rows))
-  case = copy state.game.case
-  session.send_keys(keys)
-  bare = draw(edit session, edit state)
+fn expect_hints_tell_no_more(state: App, keys: Str, rows: Int = 24) {
+  case = state.game.case
+  var player = Player(state, (80, rows))
+  player.type_in(keys)
+  bare = copy player.frame
   for at in 0..case.deductions.size {
-    session.send_keys("#{at + 1}\r")
-    expected = with_hint(bare, case.remarks, case.deductions[..=at])
-    expect draw(edit session, edit state).runs() == expected.runs()
+    player.type_in("#{at + 1}\r")
+    expect player.frame.runs() == with_hint(bare, case.remarks, case.deductions[..=at]).runs()
   }
 }
 
@@ -625,7 +570,7 @@ test "no mix of tiles and marks gives the answer away" (number: Int, entries: Li
 }
 
 test "a hint's stars look alike while Ada is pencilled in as the tenor" {
-  frame = frame_after("Ta#6\r")
+  frame = player_after("Ta#6\r").frame
   expect frame.text().contains("Cal is at 2 or 3.") and starred(frame.text()) == nine.of([1, 2])
   stars = frame.runs().join([]).filter(run => run.text.contains("*"))
   expect stars.size == 2 and stars[0] == stars[1]
@@ -636,7 +581,7 @@ fn tiles_on(screen: Str) -> (List<Text>, Text) {
   lines = screen.lines()
   on_spots = List.filled_by(9, spot => {
     left = 7 + 11 * (spot % 3)
-    letters = lines[13 + 3 * (spot / 3)].char_list()[left..left + 3]
+    letters = lines[panel_top + 1 + 3 * (spot / 3)].char_list()[left..left + 3]
     "{letters.map(letter => "{letter}").join("").trim()}"
   })
 
@@ -644,11 +589,11 @@ fn tiles_on(screen: Str) -> (List<Text>, Text) {
 }
 
 test "each tile is drawn in one place, and each remark is marked as true or false of the tiles" {
-  var rng = random.new(each(0..4)), state = App.new(:easy, 1), session = ui.Session.new((80, 24))
+  var rng = random.new(each(0..4)), player = Player()
   var spots = [-1; 9]  // A waiting tile has -1.
   for _ in 0..60 {
     (singer, spot) = (rng.below(9), rng.below(9))
-    session.send_keys("{spot + 1}{reader.names[singer].first_bytes(1).lower_ascii()}")
+    player.type_in("{spot + 1}{letter_of(singer)}")
     if spots[singer] == spot {
       spots[singer] = -1
     } else {
@@ -656,7 +601,7 @@ test "each tile is drawn in one place, and each remark is marked as true or fals
       spots[singer] = spot
     }
 
-    screen = render(edit session, edit state)
+    screen = player.screen()
     (on_spots, waiting) = tiles_on(screen)
     for at, name in on_spots {
       expect name == if spots.find(at) is some(there) { reader.names[there] } else { "" }
@@ -665,10 +610,10 @@ test "each tile is drawn in one place, and each remark is marked as true or fals
     unplaced = nine.matching(other => spots[other] < 0).list()
     expect waiting == unplaced.map(other => reader.names[other]).join(" ")
 
-    for id, Remark { speaker, statement } in state.game.case.remarks {
+    for id, Remark { speaker, statement } in player.state.game.case.remarks {
       is_settled = spots[statement.subject] >= 0 and spots[statement.object] >= 0
       mark = if not is_settled { " " } else if model.is_true(statement, spots) { "✓" } else { "✗" }
-      expect screen.contains("{reader.names[speaker].first_bytes(1)}{id % 2 + 1} {mark} ")
+      expect screen.contains("{letter_of(speaker).upper_ascii()}{id % 2 + 1} {mark} ")
     }
   }
 }
@@ -692,7 +637,7 @@ test "a check takes the place of a hint, which can be reopened" {
 test "the next key clears a check, and does its usual job" {
   before = each("", "2c5Ava", "2C")
   check = each("!", "!s")
-  key = each("1e", "u", "?", "n", "va", "k ", "\x1b", "\x1b[A", "\x1b[6~", "\x07", "\x1b[Z")
+  key = each("1e", "u", "?", "n", "va", "k ", "\x1b", "\x1b[A", page_down, "\x07", "\x1b[Z")
   expect screen_after("{before}{check}{key}") == screen_after("{before}{key}")
 }
 
@@ -725,7 +670,7 @@ test "going back is one move, and the earlier moves can still be undone" {
 }
 
 test "s and r do nothing unless the panel reports slips" {
-  before = each("", "!", "2c5Ava!", "2d", "2d!3", "2d?", "2d!?", "2d!\x1b", "2d!\x1b[6~")
+  before = each("", "!", "2c5Ava!", "2d", "2d!3", "2d?", "2d!?", "2d!\x1b", "2d!{page_down}")
   expect screen_after("{before}{each("s", "r")}") == screen_after("{before}z")
   expect screen_after("2d!s3r") == screen_after("2d3")
   expect screen_after("2c5Ava!r!1e") == screen_after("2c5Ava1e")
@@ -746,14 +691,13 @@ test "the digits are shown as they're typed" {
 }
 
 test "each number opens its own hint and counts once, or has none and costs nothing" {
-  start = App.new(:easy, 1)
+  start = Player()
   for number in 0..100 {
-    var state = copy start, session = ui.Session.new((80, 24))
-    session.send_keys("#{number}\r#{number.zero_pad(2)}\r")
-    words = panel_words(render(edit session, edit state).lines()[12..23])
+    var player = copy start
+    player.type_in("#{number}\r#{number.zero_pad(2)}\r")
     exists = 1 <= number <= 16
-    expect words.starts_with(if exists { "Hint #{number}:" } else { "No such hint." })
-    expect state.game.hints_taken == if exists { 1 } else { 0 }
+    expect player.panel().starts_with(if exists { "Hint #{number}:" } else { "No such hint." })
+    expect player.state.game.hints_taken == if exists { 1 } else { 0 }
   }
 }
 
@@ -805,7 +749,7 @@ test "r is still offered once a slip is shown" {
 // Returns the column, the row and the text of all that's drawn as a slip.
 fn slips_drawn_after(keys: Str) -> List<(Int, Int, Text)> {
   var drawn = List<(Int, Int, Text)>()
-  for row, runs in frame_after(keys).runs() {
+  for row, runs in player_after(keys).frame.runs() {
     var column = 0
     for run in runs {
       if run.style == risers.slip_style { drawn.push((column, row, run.text)) }
@@ -827,7 +771,7 @@ test "only the slip that's shown stands out, and the cursor stays put" {
 }
 
 test "the solved screen says how many checks counted" {
-  keys = "2C!!s#7\r!r4a7b2c6d1e8f3g9h5i!"
+  keys = "2C!!s#7\r!r{arrangement}!"
   expect panel_after(keys).starts_with("No slips.") and screen_after(keys).contains(" Gus? ")
   expect panel_after("{keys}tgy").ends_with(
     "You took 1 hint, and made 0 wrong accusations. You checked your work 2 times. "
@@ -840,7 +784,10 @@ test "the solved screen says how many checks counted" {
 
 // Returns the names in the list of remarks, each with any sign that follows it.
 fn names_after(keys: Str) -> Text {
-  screen_after(keys).lines()[2..11].map(line => "{line.trim().cut(' ').0}").join(" ")
+  screen_after(keys)
+    .lines()[testimony_top..testimony_end]
+    .map(line => "{line.trim().cut(' ').0}")
+    .join(" ")
 }
 
 const unmarked = "Ada? Bea? Cal? Dot? Eve? Fay? Gus? Hal? Ivy?"
@@ -861,8 +808,8 @@ test names_after {
 }
 
 test "T and a letter in either case marks that singer, and changes nothing else on the screen" {
-  (name, before) = (each(reader.names), "2C4-d9h?")
-  letter = each("{name.first_bytes(1)}", name.first_bytes(1).lower_ascii())
+  (singer, before) = (each(0..9), "2C4-d9h?")
+  (name, letter) = (reader.names[singer], each(letter_of(singer).upper_ascii(), letter_of(singer)))
   expect screen_after("{before}T{letter}") == screen_after(before).replace("{name}?", "{name}♪")
 }
 
@@ -880,7 +827,7 @@ test "a hint stays up while the tenor is pencilled in, and the next one follows"
 }
 
 test "the tenor's mark accuses nobody, and is out of sight once the case is solved" {
-  marked = "4a7b2c6d1e8f3g9h5iTgTi"
+  marked = "{arrangement}TgTi"
   expect panel_after(marked) == panel_after("")
   expect panel_after("{marked}t").starts_with("Who is the tenor?")
   expect panel_after("{marked}tgy").contains("You took 0 hints, and made 0 wrong accusations.")
@@ -888,16 +835,10 @@ test "the tenor's mark accuses nobody, and is out of sight once the case is solv
   expect screen_after("{marked}tgy{each("T", "Ta", "Tau")}") == screen_after("{marked}tgy")
 }
 
-fn frame_after(keys: Str) -> tui.Frame {
-  var state = App.new(:easy, 1), session = ui.Session.new((80, 24))
-  session.send_keys(keys, uses_alt: false)
-  draw(edit session, edit state)
-}
-
 // Returns each remark that has a ✓ or a ✗, with that sign and its color.
 fn signs_after(keys: Str) -> List<Text> {
   var signs = List<Text>(), label = ""
-  for run in frame_after(keys).runs()[2..11].join([]) {
+  for run in player_after(keys).frame.runs()[testimony_top..testimony_end].join([]) {
     if run.style.dim { label = run.text }
     if run.text is "✓" | "✗" { signs.push("{label} {run.text} {run.style.color}") }
   }
@@ -913,14 +854,14 @@ test signs_after {
 }
 
 test "with the right tiles, every sign is green just when the real tenor is pencilled in" {
-  letter = each("abcdefghi".char_list())
+  letter = letter_of(each(0..9))
   signs = signs_after("{arrangement}T{letter}")
   expect signs.size == 18
-  expect signs.count(sign => sign.ends_with("red")) == if letter == 'g' { 0 } else { 4 }
+  expect signs.count(sign => sign.ends_with("red")) == if letter == "g" { 0 } else { 4 }
 }
 
 test "a solved case has its usual colors, whoever was pencilled in" {
-  solved = "4a7b2c6d1e8f3g9h5iTg{each("", "Ti")}tgy"
+  solved = "{arrangement}Tg{each("", "Ti")}tgy"
   expect signs_after(solved).has(each("G1 ✗ red", "I1 ✓ green"))
-  expect frame_after(solved).runs() == frame_after("{arrangement}5tgy").runs()
+  expect player_after(solved).frame.runs() == player_after("{arrangement}tgy").frame.runs()
 }
