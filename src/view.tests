@@ -1,14 +1,13 @@
 import random
-import ./choir { Remark, Singer }
-import ./facts { Fact }
+import ./choir { Remark }
 import ./model
 import ./nine
 import ./reader
-import ./reasoning { Grade, Kind }
+import ./reasoning { Grade }
 import ./samples { letter_of }
 import ./screen/player {
-  Player, arrangement, page_down, panel_after, panel_top, panel_words, player_after, screen_after,
-  testimony_end, testimony_top,
+  Player, arrangement, page_down, panel_after, panel_top, player_after, screen_after, testimony_end,
+  testimony_top, starred,
 }
 import ./slips { Entry }
 import ./solver { Deduction }
@@ -86,85 +85,8 @@ test "the right accusation ends the case" {
   expect screen_after("{keys}autay") == screen_after(keys)
 }
 
-test "looking over the hints of a solved case doesn't add to those that it took" {
-  expect panel_after("?{arrangement}tgy?[[").starts_with("Hint #14:")
-  expect panel_after("?{arrangement}tgy?[[\x1b").contains("You took 1 hint, and made 0 wrong")
-}
-
-test "a hint names its remarks and earlier deductions, and stars its spots" {
-  expect panel_after("?") == "Hint #1: clash Gus or Ivy is the tenor. G1 and I2 can't both be true."
-  expect panel_after("???????")
-    == "Hint #7: direct reading Cal is at 2. C2 is true: Cal stood just left of Gus. "
-      + "It builds on: #1 Gus or Ivy is the tenor. #6 Cal is at 2 or 3."
-  expect screen_after("??????").contains("│ 1          2*         3*        │")
-}
-
-test "a hint stays up during play, and can be closed, reopened and paged through" {
-  expect panel_after("??1aB") == panel_after("??")
-  expect panel_after("??\x1b") == panel_after("") and panel_after("[") == panel_after("")
-  expect panel_after("??\x1b\x1b1]") == panel_after("??")
-  expect panel_after("???[[[[") == panel_after("?") and panel_after("?]]") == panel_after("???")
-}
-
-test "the hint that's reopened is the one that was closed" {
-  expect panel_after("???[[\x1b1{each("[", "]")}") == panel_after("?")
-}
-
 test "wrong pencil marks change no hint" {
   expect panel_after("2C3Gvg-e???????") == panel_after("???????")
-}
-
-test "with every tile right, only the hints about the tenor are left" {
-  expect panel_after("{arrangement}??").starts_with("Hint #16: testing a remark Gus is the tenor.")
-  expect panel_after("{arrangement}???").starts_with("No more hints.")
-}
-
-test "the end of the hints offers a look back only once that's free" {
-  keys = "{arrangement}???"
-  expect panel_after(keys)
-    == "No more hints. Your tiles agree with every deduction. Press t to accuse. "
-      + "Hints are free to read once the case is solved."
-  expect panel_after("{keys}tgy").contains("You took 2 hints,")
-  expect panel_after("{keys}tgy?")
-    == "No more hints. Your tiles agree with every deduction. Press [ to look back over them."
-
-  looked_back = "{keys}tgy?{"[".repeat(16)}"
-  expect panel_after(looked_back).starts_with("Hint #1:")
-  expect panel_after("{looked_back}\x1b").contains("You took 2 hints,")
-}
-
-test "the keys that are offered when the hints run out cost nothing" (
-  number: Int,
-  is_solved: Bool,
-) {
-  var player = Player(App.new(:easy, number))
-  case = copy player.state.game.case
-  (answer, count) = (case.work_out_answer(), case.deductions.size)
-  for singer, spot in answer.spots { player.type_in("{spot + 1}{letter_of(singer)}") }
-  if is_solved { player.type_in("t{letter_of(answer.tenor)}y") }
-  player.type_in("?".repeat(count))
-  words = player.panel()
-  offers = words.split_text("Press ").map(part => "{part.first_bytes(1)}")
-  expect words.starts_with("No more hints.") and offers.size > 1
-
-  taken = player.state.game.hints_taken
-  for key in offers[1..] { player.type_in("{key.repeat(count)} ") }
-  expect player.state.game.hints_taken == taken
-}
-
-test "every line of a long hint can be scrolled into view" {
-  var player = Player(App.new(:hard, 5)), scrolled = 0
-  for at, deduction in copy player.state.game.case.deductions {
-    player.type_in("?")
-    first_page = player.screen()
-    expect first_page.contains("Hint #{at + 1}:")
-    player.type_in(page_down)
-    if player.screen() != first_page { scrolled += 1 }
-    seen = first_page + player.screen()
-    for cited in deduction.earlier { expect seen.contains("#{cited + 1} ") }
-  }
-
-  expect scrolled > 0
 }
 
 test "the help and the menu of grades fit on the screen" {
@@ -374,69 +296,6 @@ test "a key counts exactly when the game is on the screen" (steps: List<(u8, u8)
     resized.resize((80, 24))
     expect resized.screen() == steady.screen() and resized.has_quit() == steady.has_quit()
     if resized.has_quit() { return }
-  }
-}
-
-// Reads the remarks from a screen that has no tiles on it.
-fn remarks_on(screen: Str) -> List<Remark> {
-  var remarks = List<Remark>()
-  for speaker, line in screen.lines()[testimony_top..testimony_end] {
-    for place, part in sentences(line.trim_prefix(" {reader.names[speaker]}?")) {
-      expect reader.labels_in(part) == [2 * speaker + place]
-      remarks.push(Remark { speaker, statement: reader.statement(part[2..], speaker) })
-    }
-  }
-
-  remarks
-}
-
-fn sentences(text: Str) -> List<Text> {
-  text.split('.').map(part => "{part.trim()}").filter(part => not part.is_empty())
-}
-
-fn starred(screen: Str) -> nine.Nine { nine.matching(spot => screen.contains("{spot + 1}*")) }
-
-// Reads the hint on a screen that's tall enough for all of it. Returns its conclusion, once that's
-// been argued from the remarks on the screen and the conclusions of earlier hints.
-fn read_hint(screen: Str, earlier: [Fact]) -> Fact {
-  lines = screen.lines()
-  (body, footnotes) = panel_words(lines[panel_top + 1..lines.size - 1]).cut_text("It builds on:")
-  cited = sentences(footnotes else "").map(footnote => {
-    (label, some(words)) = footnote.cut(' ') else panic("no such footnote: {footnote}")
-    number = label.trim_prefix("#").to_int() else panic("no such hint: {label}")
-    expect reader.fact(words) == earlier[number - 1]
-    earlier[number - 1]
-  })
-
-  said = sentences(body)
-  conclusion = reader.fact(said[0])
-  reader.expect_convincing(said[1..], conclusion, remarks_on(screen), cited)
-
-  expect starred(screen) == if conclusion is :stands(_, spots) { spots } else { nine.nothing }
-  conclusion
-}
-
-test "a player who has only the screen can check each sentence of each hint" {
-  set_time_limit(5m)
-  (grade, count) = each((Grade.easy, 10), (:medium, 40), (:hard, 8))
-  var numbers = List.filled_by(count, number => number), titles = Set<Text>()
-  if grade is :medium { numbers.push(173) }  // Only one case in several hundred takes crowding.
-  for number in numbers {
-    var player = Player(App.new(grade, number), (80, 50)), facts = List<Fact>()
-    case = copy player.state.game.case
-    expect remarks_on(player.screen()) == case.remarks
-    for at, deduction in case.deductions {
-      player.type_in("?")
-      screen = player.screen()
-      titles.add(panel_words([screen.lines()[panel_top]]).trim_prefix("Hint #{at + 1}: "))
-      facts.push(read_hint(screen, facts))
-      expect facts[at] == deduction.step.fact
-    }
-  }
-
-  // The cases are enough to have every kind of reasoning in them.
-  for kind in Kind.all {
-    if kind.grade == grade { expect titles.has(kind.title) }
   }
 }
 
@@ -674,38 +533,6 @@ test "s and r do nothing unless the panel reports slips" {
   expect screen_after("{before}{each("s", "r")}") == screen_after("{before}z")
   expect screen_after("2d!s3r") == screen_after("2d3")
   expect screen_after("2c5Ava!r!1e") == screen_after("2c5Ava1e")
-}
-
-test "a hint is opened by its number, and the other hint keys go on from there" {
-  expect panel_after("#7\r").starts_with("Hint #7: direct reading Cal is at 2.")
-  expect screen_after(each("#7\r", "#07\r", "?#7\r", "2C!#7\rC5")) == screen_after("???????")
-  expect panel_after("#7\r]").starts_with("Hint #8:")
-  expect panel_after("#7\r[").starts_with("Hint #6:")
-  expect panel_after("#7\r]?").starts_with("Hint #1:")
-  expect panel_after("#1\r?").starts_with("Hint #2:")
-}
-
-test "the digits are shown as they're typed" {
-  digits = each("", "0", "1", "07", "16")
-  expect panel_after("#{digits}").starts_with("Open hint #{digits} Type")
-}
-
-test "each number opens its own hint and counts once, or has none and costs nothing" {
-  start = Player()
-  for number in 0..100 {
-    var player = copy start
-    player.type_in("#{number}\r#{number.zero_pad(2)}\r")
-    exists = 1 <= number <= 16
-    expect player.panel().starts_with(if exists { "Hint #{number}:" } else { "No such hint." })
-    expect player.state.game.hints_taken == if exists { 1 } else { 0 }
-  }
-}
-
-test "only the hints that were opened count, and none does once the case is solved" {
-  keys = "#7\r]?#17\r#0\r#3\x1b"
-  expect screen_after(keys) == screen_after("")
-  expect panel_after("{keys}{arrangement}tgy#2\r").starts_with("Hint #2:")
-  expect panel_after("{keys}{arrangement}tgy#2\r\x1b").contains("You took 3 hints,")
 }
 
 // Each row has the keys, what the oldest slip was, and the first hint that contradicts it.

@@ -2,6 +2,7 @@
 import extra/term_ui as ui
 import extra/tui { Event, Frame }
 import ../app { App }
+import ../nine
 import ../risers
 import ../view
 
@@ -66,6 +67,9 @@ pub fn panel_words(lines: [Str]) -> Text {
 }
 
 pub fn Player.panel(self) -> Text { panel_words(@screen().lines()[panel_top..@frame.rows - 1]) }
+
+// Returns the spots that have a hint's star.
+pub fn starred(screen: Str) -> nine.Nine { nine.matching(spot => screen.contains("{spot + 1}*")) }
 
 // These start afresh on easy case 1, at 80 by 24.
 
