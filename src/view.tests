@@ -3,11 +3,10 @@ import ./choir { Remark }
 import ./model
 import ./nine
 import ./reader
-import ./reasoning { Grade }
 import ./samples { letter_of }
 import ./screen/player {
-  Player, arrangement, page_down, panel_after, panel_top, player_after, screen_after, testimony_end,
-  testimony_top,
+  Player, arrangement, page_down, panel_after, player_after, screen_after, testimony_end,
+  testimony_top, tiles_on,
 }
 
 test "the remarks, tiles and pencil marks are all on the screen" {
@@ -46,222 +45,12 @@ test "a screen of any size can be drawn" {
   expect player.screen().lines().size <= 90
 }
 
-test "an accusation needs every tile, and then a confirmation" {
-  expect panel_after("tgy").starts_with("Not yet.")
-  expect panel_after("{arrangement}tg").starts_with("Accuse Gus?")
-  expect panel_after("{arrangement}tg\x1b") == panel_after("")
-}
-
-test "a wrong accusation is answered with a remark, until the next key" {
-  expect panel_after("{arrangement}tay")
-    .starts_with("Your case against Ada falls flat. The tenor always lies, but A1 is true")
-  expect panel_after("{arrangement}9ftgy").contains("Ada would be an alto, but A1 is false")
-  expect panel_after("{arrangement}tay1") == panel_after("")
-}
-
-test "each singer can be accused, and only the tenor is unmasked" {
-  singer = each(0..9)
-  (name, keys) = (reader.names[singer], "{arrangement}t{letter_of(singer)}")
-  expect panel_after(keys).starts_with("Accuse {name}?")
-  verdict = if name == "Gus" { "♪ Solved! Gus " } else { "Your case against {name} falls flat." }
-  expect panel_after("{keys}y").starts_with(verdict)
-}
-
-test "accusing the tenor fails if any two tiles have traded places" {
-  (spot, letter) = (each(1..=9), letter_of(each(0..9)))
-  if arrangement.contains("{spot}{letter}") { return }
-  expect panel_after("{arrangement}{spot}{letter}tgy").starts_with("Your case against Gus falls")
-}
-
-test "the right accusation ends the case" {
-  keys = "{arrangement}taytgy"
-  expect panel_after(keys).starts_with("♪ Solved! Gus is the tenor.")
-  expect panel_after(keys)
-    .ends_with("You took 0 hints, and made 1 wrong accusation. Press n for a new case.")
-  expect screen_after(keys).contains(" Gus!  G1 ✗")
-  expect screen_after("{keys}autay") == screen_after(keys)
-}
-
 test "the help and the menu of grades fit on the screen" {
   expect screen_after("k").contains("Press any key to go back.")
   expect not screen_after(each("", "k", "n", "?")).contains("…")
   expect screen_after(each("ka", "k{page_down}")) == screen_after("")
   expect panel_after("an").starts_with("Leave this case for a new one? 1 easy")
   expect panel_after("n").ends_with("3 hard Adds supposition. Any other key goes back.")
-}
-
-test "q and the menu warn of work that u could bring back, unless the case is solved" {
-  expect panel_after("2C!rq").starts_with("Quit, and lose this case?")
-  expect panel_after("2C!rq\x1bn").starts_with("Leave this case for a new one?")
-  expect panel_after("{each("2C!ruu", "{arrangement}tgy")}n").starts_with("A new case")
-}
-
-test "Ctrl-G or Shift-Tab backs out of the menu, so a digit then only moves the cursor" {
-  expect screen_after("an{each("\x07", "\x1b[Z")}1") == screen_after("a1")
-}
-
-test "a second q or a capital Y goes back, and only y quits" {
-  var player = Player()
-  for keys in ["4a7bTgqq", "qY"] {
-    player.type_in(keys)
-    expect player.screen() == screen_after("4a7bTg") and not player.has_quit()
-  }
-
-  player.type_in("qy")
-  expect player.has_quit()
-}
-
-test "Enter goes back from an accusation, and only y makes it" {
-  expect screen_after("{arrangement}t{each("a", "g")}\r") == screen_after(arrangement)
-  expect panel_after("{arrangement}ta\rtg\rtgy")
-    .contains("You took 0 hints, and made 0 wrong accusations.")
-}
-
-test "Ctrl-Z only goes back from a question that asks for y, and doesn't suspend the game" {
-  expect screen_after("a{each("q", "tg")}\x1a1b") == screen_after("a1b")
-}
-
-test "the keypad's 5 goes back from a question, even with Num Lock off" {
-  expect screen_after("4a7b?{each("q", "n2", "ta")}\x1b[E") == screen_after("4a7b?")
-}
-
-test "a stray n doesn't lose the case" { expect screen_after("4a7bn2c") == screen_after("4a7b") }
-
-test "if the menu warns, choosing a grade asks once more, and names it" {
-  (digit, grade) = each((1, "easy"), (2, "medium"), (3, "hard"))
-  expect panel_after("{each("4a7b?", "2C!r", "Tg", "va")}n{digit}")
-    == "Lose this case, and start a new {grade} one? Press y to start it. Any other key goes back."
-}
-
-test "going back from a new case keeps the board, the undos, the score and the hint" {
-  back = each("n2c", "n22", "n2\r")
-  expect screen_after("4a7b?{back}") == screen_after("4a7b?")
-  expect screen_after("4a7b?{back}u") == screen_after("4a7?")
-  expect panel_after("{arrangement}tay!?{back}tgy")
-    .contains("You took 1 hint, and made 1 wrong accusation. You checked your work 1 time.")
-}
-
-test "y starts a case of the grade that was named, with nothing in it to lose" {
-  (digit, grade) = each((1, Grade.easy), (2, :medium), (3, :hard))
-  var player = player_after("4a7b?n2cun22n2\rn{digit}y")
-  expect player.screen().contains("{grade} case {player.state.number}") and player.state.number != 1
-  expect tiles_on(player.screen()).1 == reader.names.join(" ")
-  player.type_in("q")
-  expect player.has_quit()
-}
-
-test "if the menu doesn't warn, a grade starts its case at once" {
-  keys = each("?", "2C!rn1\x1buu", "{arrangement}tgy")
-  expect screen_after("{keys}n2").contains("medium case")
-}
-
-// Each row has the keys that open a question or the help, and the characters that answer it.
-const questions = [
-  ("-", "abcdefghiABCDEFGHI"),
-  ("|", "abcdefghiABCDEFGHI"),
-  ("v", "abcdefghiABCDEFGHI"),
-  ("T", "abcdefghiABCDEFGHI"),
-  ("t", "abcdefghiABCDEFGHI"),
-  ("tg", "y"),
-  ("#", "0123456789"),
-  ("#1", "0123456789\r"),
-  ("#12", "\r"),
-  ("n", "123"),
-  ("n1", "y"),
-  ("q", "y"),
-  ("k", ""),
-]
-
-test "any key that doesn't answer a question goes back" (key: tui.Key, mods: tui.Mods) {
-  start = App.new(:easy, 1)
-  for (opening, answers) in questions {
-    is_answer = match key {
-      :char(letter) => answers.chars.has(letter)
-      :enter => answers.has('\r')
-      else => false
-    }
-
-    if is_answer and mods is :plain { continue }
-
-    // Each question has its own player, since one that Ctrl-Z suspends takes no more keys.
-    var player = Player(start)
-    player.type_in("a?")
-    before = player.screen()
-    player.type_in(opening)
-    expect player.screen() != before and player.screen().contains("Press y") == (answers == "y")
-    player.send(:key(key, mods))
-    expect player.screen() == before
-    expect player.has_quit() == (key == :char('c') and mods is :ctrl)
-  }
-}
-
-// A terminal can send anything for a key that the library has no name for.
-test "a key with no name only goes back from a question, or clears a check" (sent: List<u8>) {
-  start = App.new(:easy, 1)
-  for opening in questions.map(question => question.0) + ["", "!", "!s"] {
-    var player = Player(start)
-    player.type_in(if opening.starts_with("!") { "a" } else { "a?" })
-    before = player.screen()
-    player.type_in(opening)
-    player.send(:unknown(sent))
-    expect player.screen() == before and not player.has_quit()
-  }
-}
-
-const named_keys: List<tui.Key> = [
-  :enter,
-  :tab,
-  :backspace,
-  :escape,
-  :up,
-  :down,
-  :left,
-  :right,
-  :home,
-  :end,
-  :page_up,
-  :page_down,
-  :insert,
-  :delete,
-  :function(1),
-]
-
-// Returns each key on the keyboard, both alone and with each of the usual modifiers.
-fn keystrokes() -> List<tui.Event> {
-  keys = named_keys + List.filled_by(95, at => tui.Key.char(Char(u8(' ' + at))))
-  [tui.Mods.plain, :shift, :alt, :ctrl].flat_map(mods => keys.map(key => tui.Event.key(key, mods)))
-}
-
-test "if a question asks for y, every other key but Ctrl-C leaves things as if it wasn't asked" {
-  set_time_limit(120s)
-  (opening, _) = each(questions.filter(((_, answers)) => answers == "y"))
-  start = player_after("{arrangement}?{opening}")
-
-  // The key after it shows that the game is still listening.
-  expected = screen_after("{arrangement}?u")
-  for stroke in keystrokes() {
-    if stroke is :key(:char('y'), :plain) { continue }
-    var player = copy start
-    player.send(stroke)
-    player.type_in("u")
-    expect player.has_quit() == (stroke is :key(:char('c'), :ctrl))
-    if not player.has_quit() { expect player.screen() == expected }
-  }
-}
-
-// The claims on App.press can't see a key that the view keeps from it, as it does with a modifier.
-test "wherever it's pressed, no key but Ctrl-C or a y that's asked for loses a case's work" {
-  set_time_limit(120s)
-  (opening, answers) = each(questions[..] + [("", ""), ("?", ""), ("!", "")])
-  start = player_after("4a7b{opening}")
-  for stroke in keystrokes() {
-    if answers == "y" and stroke is :key(:char('y'), :plain) { continue }
-    var player = copy start
-    player.send(stroke)
-    expect player.has_quit() == (stroke is :key(:char('c'), :ctrl))
-    game = player.state.game
-    expect game.case.remarks == start.state.game.case.remarks and game.is_under_way()
-  }
 }
 
 const all_keys = "abcdefghiABCDEFGHI123456789xu-|vTtyk?[]!sr#0\x1b\r\x7f"
@@ -290,18 +79,6 @@ test "a key counts exactly when the game is on the screen" (steps: List<(u8, u8)
     expect resized.screen() == steady.screen() and resized.has_quit() == steady.has_quit()
     if resized.has_quit() { return }
   }
-}
-
-// Returns the name on each spot, and then the names that are waiting below the risers.
-fn tiles_on(screen: Str) -> (List<Text>, Text) {
-  lines = screen.lines()
-  on_spots = List.filled_by(9, spot => {
-    left = 7 + 11 * (spot % 3)
-    letters = lines[panel_top + 1 + 3 * (spot / 3)].char_list()[left..left + 3]
-    "{letters.map(letter => "{letter}").join("").trim()}"
-  })
-
-  (on_spots, lines[22].first_bytes(risers.width).words().map(word => "{word}").join(" "))
 }
 
 test "each tile is drawn in one place, and each remark is marked as true or false of the tiles" {

@@ -71,6 +71,18 @@ pub fn Player.panel(self) -> Text { panel_words(@screen().lines()[panel_top..@fr
 // Returns the spots that have a hint's star.
 pub fn starred(screen: Str) -> nine.Nine { nine.matching(spot => screen.contains("{spot + 1}*")) }
 
+// Returns the name on each spot, and then the names that are waiting below the risers.
+pub fn tiles_on(screen: Str) -> (List<Text>, Text) {
+  lines = screen.lines()
+  on_spots = List.filled_by(9, spot => {
+    left = 7 + 11 * (spot % 3)
+    letters = lines[panel_top + 1 + 3 * (spot / 3)].char_list()[left..left + 3]
+    "{letters.map(letter => "{letter}").join("").trim()}"
+  })
+
+  (on_spots, lines[22].first_bytes(risers.width).words().map(word => "{word}").join(" "))
+}
+
 // These start afresh on easy case 1, at 80 by 24.
 
 pub fn player_after(keys: Str) -> Player {
