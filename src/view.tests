@@ -27,6 +27,12 @@ test "the help and the menu of grades fit on the screen" {
   expect panel_after("n").ends_with("3 hard Adds supposition. Any other key goes back.")
 }
 
+test "F1 opens the help, and the key that closes it does nothing else" {
+  f1 = "\x1bOP"
+  expect screen_after(f1) == screen_after("k")
+  expect screen_after("{f1}a") == screen_after("")
+}
+
 test "a screen of any size can be drawn" {
   var player = Player(size: (each(0, 1, 80, 300), each(0, 1, 24, 90)))
   player.type_in("a")

@@ -1,7 +1,8 @@
 // Accusing a singer, and the end of a case.
+import ../app { App }
 import ../reader
 import ../samples { letter_of }
-import ./player { arrangement, panel_after, screen_after }
+import ./player { Player, arrangement, panel_after, screen_after }
 
 test "an accusation needs every tile, and then a confirmation" {
   expect panel_after("tgy").starts_with("Not yet.")
@@ -37,4 +38,12 @@ test "the right accusation ends the case" {
     .ends_with("You took 0 hints, and made 1 wrong accusation. Press n for a new case.")
   expect screen_after(keys).contains(" Gus!  G1 ✗")
   expect screen_after("{keys}autay") == screen_after(keys)
+}
+
+test "hard case 5 has Cal as its tenor" {
+  var player = Player(App.new(:hard, 5))
+  expect player.state.game.case.deductions.size == 23
+  expect player.screen().contains("A1   Dot wasn't directly behind Cal.")
+  player.type_in("1i2h3d4b5g6f7e8c9atcy")
+  expect player.panel().starts_with("♪ Solved! Cal is the tenor.")
 }

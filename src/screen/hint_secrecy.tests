@@ -14,7 +14,8 @@ import ../solver { Deduction }
 import ../view
 import ../wording
 import ./player {
-  Player, panel_after, panel_top, player_after, starred, testimony_end, testimony_top,
+  Player, panel_after, panel_top, player_after, spot_column, spot_row, starred, testimony_end,
+  testimony_top,
 }
 
 test "wrong pencil marks change no hint" {
@@ -64,7 +65,7 @@ fn with_hint(take screen: tui.Frame, remarks: [Remark], deductions: [Deduction])
   bright = Style { color: :yellow, bold: true }
   if deduction.step.fact is :stands(_, spots) {
     for spot in spots.list() {
-      screen.put(5 + 11 * (spot % 3), panel_top + 1 + 3 * (spot / 3), "*", bright)
+      screen.put(spot_column(spot) + 1, spot_row(spot), "*", bright)
     }
   }
 

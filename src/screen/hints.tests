@@ -1,7 +1,7 @@
 // Opening hints, turning through them and counting them.
 import ../app { App }
 import ../samples { letter_of }
-import ./player { Player, arrangement, page_down, panel_after, screen_after }
+import ./player { Player, arrangement, page_down, page_up, panel_after, player_after, screen_after }
 
 test "a hint names its remarks and earlier deductions, and stars its spots" {
   expect panel_after("?") == "Hint #1: clash Gus or Ivy is the tenor. G1 and I2 can't both be true."
@@ -9,6 +9,14 @@ test "a hint names its remarks and earlier deductions, and stars its spots" {
     == "Hint #7: direct reading Cal is at 2. C2 is true: Cal stood just left of Gus. "
       + "It builds on: #1 Gus or Ivy is the tenor. #6 Cal is at 2 or 3."
   expect screen_after("??????").contains("│ 1          2*         3*        │")
+}
+
+test "a hint is drawn together with the tiles, their signs and the letters that they rule out" {
+  player = player_after("2c3g#7\r")
+  expect player.panel().starts_with("Hint #7: direct reading Cal is at 2.")
+  expect player.screen().contains("│ 1          2* Cal    [3  Gus   ]│")
+  expect player.screen().contains("│ ABcDEFgHI  abcdefghi [abcdefghi]│")
+  expect player.screen().contains("C2 ✓")
 }
 
 test "a hint stays up during play, and can be closed, reopened and paged through" {
@@ -37,6 +45,18 @@ test "every line of a long hint can be scrolled into view" {
   expect scrolled > 0
 }
 
+test "PgDn scrolls to the end of a long hint, and PgUp scrolls back" {
+  var player = Player(App.new(:hard, 5))
+  player.type_in("#14\r")
+  first_page = player.screen()
+  expect first_page.contains("Hint #14: supposition") and first_page.contains("Dot is at 3.")
+  expect not first_page.contains("#6 Dot is at 3 or 6.")
+  player.type_in(page_down)
+  expect player.screen().contains("#6 Dot is at 3 or 6.")
+  player.type_in(page_up)
+  expect player.screen() == first_page
+}
+
 test "a hint is opened by its number, and the other hint keys go on from there" {
   expect panel_after("#7\r").starts_with("Hint #7: direct reading Cal is at 2.")
   expect screen_after(each("#7\r", "#07\r", "?#7\r", "2C!#7\rC5")) == screen_after("???????")
@@ -60,6 +80,14 @@ test "each number opens its own hint and counts once, or has none and costs noth
     expect player.panel().starts_with(if exists { "Hint #{number}:" } else { "No such hint." })
     expect player.state.game.hints_taken == if exists { 1 } else { 0 }
   }
+}
+
+test "there's no hint after the last, and looking for one costs nothing" {
+  expect panel_after("#16\r").starts_with("Hint #16:")
+  expect screen_after("#16\r]") == screen_after("#16\r")
+  expect panel_after("#16\r]#17\r") == "No such hint. This case has hints #1 to #16."
+  expect screen_after("#16\r]#17\r]") == screen_after("#16\r")
+  expect panel_after("#16\r]#17\r]{arrangement}tGy").contains("You took 1 hint,")
 }
 
 test "with every tile right, only the hints about the tenor are left" {

@@ -1,8 +1,24 @@
 // Pencil marks, and how the tenor's mark colors the signs.
+import ../nine
 import ../reader
 import ../samples { letter_of }
 import ./player {
-  arrangement, panel_after, player_after, screen_after, testimony_end, testimony_top,
+  arrangement, panel_after, player_after, screen_after, spot_column, spot_row, testimony_end,
+  testimony_top,
+}
+
+// Returns the spots, as the screen numbers them, where Ada's letter has turned into a dot.
+fn ada_crossed_out_after(keys: Str) -> List<Int> {
+  lines = screen_after(keys).lines().map(line => line.char_list())
+  is_dot = nine.matching(spot => lines[spot_row(spot) + 1][spot_column(spot)] == '·')
+  is_dot.list().map(spot => spot + 1)
+}
+
+test ada_crossed_out_after {
+  "2A|a"     => [2, 5, 8]
+  "2A|a|a"   => []
+  "2A|a|au"  => [2, 5, 8]
+  "2A|a|auu" => [2]
 }
 
 // Returns the names in the list of remarks, each with any sign that follows it.

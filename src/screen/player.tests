@@ -2,6 +2,7 @@
 import extra/term_ui as ui
 import extra/tui { Event, Frame }
 import ../app { App }
+import ../choir { Spot }
 import ../nine
 import ../risers
 import ../view
@@ -51,6 +52,10 @@ pub const testimony_top = 2
 pub const testimony_end = testimony_top + 9
 pub const panel_top = testimony_end + 1
 
+// Where a spot's number is drawn. Its tile is to the right of that, and its pencil marks are below.
+pub fn spot_column(spot: Spot) -> Int { 4 + 11 * (spot % 3) }
+pub fn spot_row(spot: Spot) -> Int { panel_top + 1 + 3 * (spot / 3) }
+
 // Returns the panel's words on these lines of the screen, without its line breaks.
 pub fn panel_words(lines: [Str]) -> Text {
   var words = List<Text>()
@@ -75,8 +80,8 @@ pub fn starred(screen: Str) -> nine.Nine { nine.matching(spot => screen.contains
 pub fn tiles_on(screen: Str) -> (List<Text>, Text) {
   lines = screen.lines()
   on_spots = List.filled_by(9, spot => {
-    left = 7 + 11 * (spot % 3)
-    letters = lines[panel_top + 1 + 3 * (spot / 3)].char_list()[left..left + 3]
+    left = spot_column(spot) + 3
+    letters = lines[spot_row(spot)].char_list()[left..left + 3]
     "{letters.map(letter => "{letter}").join("").trim()}"
   })
 

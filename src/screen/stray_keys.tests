@@ -1,6 +1,6 @@
 // A key that doesn't answer a question goes back from it, and never loses a case.
 import extra/tui { Event, Key, Mods }
-import ./player { arrangement, player_after, screen_after }
+import ./player { arrangement, page_down, page_up, player_after, screen_after }
 
 test "Ctrl-G or Shift-Tab backs out of the menu, so a digit then only moves the cursor" {
   expect screen_after("an{each("\x07", "\x1b[Z")}1") == screen_after("a1")
@@ -12,6 +12,19 @@ test "Ctrl-Z only goes back from a question that asks for y, and doesn't suspend
 
 test "the keypad's 5 goes back from a question, even with Num Lock off" {
   expect screen_after("4a7b?{each("q", "n2", "ta")}\x1b[E") == screen_after("4a7b?")
+}
+
+test "pasted text neither answers a question nor places a tile" {
+  var player = player_after("4aq")
+  player.type_in("\x1b[200~y\x1b[201~")
+  expect player.panel().starts_with("Quit, and lose this case?") and not player.has_quit()
+  player.type_in(" \x1b[200~7b\x1b[201~")
+  expect player.screen() == screen_after("4a")
+}
+
+test "paging or a key with Ctrl leaves a hint, a verdict or other news in the panel" {
+  keys = each("?", "#17\r", "tgy", "{arrangement}tay", "{arrangement}???")
+  expect screen_after("{keys}{each(page_up, page_down, "\x07", "\x1b[E")}") == screen_after(keys)
 }
 
 // Each row has the keys that open a question or the help, and the characters that answer it.

@@ -7,6 +7,13 @@ import ../reader
 import ../samples { letter_of }
 import ./player { Player, screen_after, tiles_on }
 
+test "Backspace or Delete sends a tile back to wait" {
+  (backspace, delete) = ("\x7f", "\x1b[3~")
+  expect screen_after("3i{backspace}") == screen_after("3")
+  expect tiles_on(screen_after("3i{backspace}u")).0[2] == "Ivy"
+  expect screen_after("3i{backspace}u{delete}") == screen_after("3")
+}
+
 test "a remark is marked true or false of the tiles" {
   expect screen_after("1i4f").contains("A1 ✓ Ivy stood directly behind Fay.")
   expect screen_after("1i5f").contains("A1 ✗ Ivy stood directly behind Fay.")
