@@ -172,10 +172,10 @@ test "a number always makes the same case, and another number makes another" {
   expect generate(:easy, 7).remarks != generate(:easy, 8).remarks
 }
 
-// Returns a hash of the remarks in a grade's first 50 cases.
-fn fingerprint(grade: Grade) -> Int {
+// Returns a hash of the remarks in a grade's first cases.
+fn fingerprint(grade: Grade, count: Int) -> Int {
   var hash = 0
-  for number in 1..=50 {
+  for number in 1..=count {
     for Remark { statement, .. } in generate(grade, number).remarks {
       for byte in "{statement}".bytes { hash = (31 * hash + byte) % 1_000_000_007 }
     }
@@ -186,6 +186,7 @@ fn fingerprint(grade: Grade) -> Int {
 
 // Players pass these cases on by their numbers, so they mustn't change by accident.
 test fingerprint {
-  :easy   => 558_890_464
-  :medium => 57_222_840
+  :easy, 50   => 558_890_464
+  :medium, 50 => 57_222_840
+  :hard, 8    => 186_956_982
 }
