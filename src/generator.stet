@@ -1,5 +1,6 @@
 // Makes fresh cases. It draws a lineup and remarks at random until they make a case of the right
-// grade.
+// grade. A hard case is *cast* first: its tenor and its denials are settled once, and every draw
+// keeps to them.
 import random { Rng }
 import ./casebook { Case }
 import ./choir { Lineup, Relation, Remark, Singer, Statement, fits }
@@ -27,9 +28,34 @@ table Form   | relation: Relation | is_denial: Bool | weight: F64 {
   not_below  | :below             | true            | 0.5
 }
 
-// Who a hard case's tenor is, and which of its remarks are denials. A draw turns out hard far more
-// often if the tenor denies something, so these are settled first and kept for every draw.
-data Casting { tenor: Singer, denials: List<RemarkId> }
+// What's settled about a case before anything is drawn. A draw turns out hard far more often if the
+// tenor denies something, so with an open casting, denials would give a hard case's tenor away.
+type Casting =
+  | open                           // Anyone may be the tenor, and any remark may be a denial.
+  | fixed(Singer, List<RemarkId>)  // the tenor, and the remarks that are denials
+
+// The denials are dealt out before anyone is the tenor.
+fn cast_hard_case(number: Int) -> Casting {
+  var rng = random.stream(number, Grade.all.size)  // The grades' draws have the streams below this.
+  count = rng.between(min_denials, max_denials)
+  denials = rng.sample(List.filled_by(9 * remarks_each, id => RemarkId(id)), count)
+  :fixed(rng.below(9), denials)
+}
+
+fn Casting.pick_tenor(self, edit rng: Rng) -> Singer {
+  match self {
+    :open => rng.below(9)
+    :fixed(tenor, _) => tenor
+  }
+}
+
+// Returns whether the remark at this position may take this form.
+fn Casting.allows(self, id: RemarkId, form: Form) -> Bool {
+  match self {
+    :open => true
+    :fixed(_, denials) => form.is_denial == denials.has(id)
+  }
+}
 
 spec fn has_denials_at(remarks: [Remark], denials: [RemarkId]) -> Bool {
   every id in 0..remarks.size { remarks[id].statement.is_denial == denials.has(id) }
@@ -61,15 +87,16 @@ pub fn generate(grade: Grade, number: Int) -> Case uses nothing {
 
   // However many draws are thrown away, that can't favor a tenor who makes denials.
   claim if grade is :hard {
-    result.answer.tenor == cast_hard_case(number).tenor
-      and has_denials_at(result.remarks, cast_hard_case(number).denials)
+    cast_hard_case(number) is :fixed(tenor, denials)
+      and result.answer.tenor == tenor
+      and has_denials_at(result.remarks, denials)
   }
 
-  casting = if grade is :hard { cast_hard_case(number) } else { none }
+  casting = if grade is :hard { cast_hard_case(number) } else { Casting.open }
   var rng = random.stream(number, Int(grade))
   loop {
-    lineup = draw_lineup(edit rng, casting?.tenor)
-    remarks = draw_remarks(edit rng, lineup, casting?.denials)
+    lineup = draw_lineup(edit rng, casting)
+    remarks = draw_remarks(edit rng, casting, lineup)
     prove fits(lineup, remarks)
     if is_too_easy(remarks, grade) { continue }
     if Case.solved(remarks, grade) is some(found) { return found }
@@ -81,75 +108,66 @@ fn is_too_easy(remarks: [Remark], grade: Grade) -> Bool {
   solver.solve(remarks, easier) is not none
 }
 
-// The denials are dealt out before anyone is the tenor.
-fn cast_hard_case(number: Int) -> Casting {
-  var rng = random.stream(number, Grade.all.size)  // The grades' draws have the streams below this.
-  count = rng.between(min_denials, max_denials)
-  denials = rng.sample(List.filled_by(9 * remarks_each, id => RemarkId(id)), count)
-  Casting { tenor: rng.below(9), denials }
-}
-
-fn draw_lineup(edit rng: Rng, tenor: Singer? = none) -> Lineup {
+fn draw_lineup(edit rng: Rng, casting: Casting) -> Lineup {
   claim every a in 0..9 {
     every b in 0..a { result.spots[a] != result.spots[b] }
   }
 
-  claim if tenor is some(singer) { result.tenor == singer }
+  claim if casting is :fixed(tenor, _) { result.tenor == tenor }
 
-  var lineup = Lineup { spots: [0, 1, 2, 3, 4, 5, 6, 7, 8], tenor: tenor else rng.below(9) }
+  var lineup = Lineup { spots: [0, 1, 2, 3, 4, 5, 6, 7, 8], tenor: casting.pick_tenor(edit rng) }
   rng.shuffle(edit lineup.spots)
   lineup
 }
 
-// Returns each singer's remarks in turn. Unless `denials` says which are denials, any may be.
-fn draw_remarks(edit rng: Rng, lineup: Lineup, denials: [RemarkId]? = none) -> List<Remark> {
+// Returns each singer's remarks in turn.
+fn draw_remarks(edit rng: Rng, casting: Casting, lineup: Lineup) -> List<Remark> {
   claim is_testimony(result)
   claim every remark in result { lineup.explains(remark) }
-  claim if denials is some(ids) { has_denials_at(result, ids) }
+  claim if casting is :fixed(_, denials) { has_denials_at(result, denials) }
 
   var remarks = List<Remark>()
   for speaker in 0..9 {
     for _ in 0..remarks_each {
-      is_denial = denials?.has(remarks.size)
-      remarks.push(draw_remark(edit rng, lineup, speaker, is_denial, remarks))
+      remarks.push(draw_remark(edit rng, casting, lineup, speaker, remarks))
     }
   }
 
   remarks
 }
 
-// The remark is this speaker's, is fresh, fits the lineup, and is a denial or not if that's given.
+// The next remark is this speaker's, is fresh, fits the lineup, and keeps to the casting.
 spec fn is_suitable(
   remark: Remark,
+  casting: Casting,
   lineup: Lineup,
   speaker: Singer,
-  is_denial: Bool?,
   earlier: [Remark],
 ) -> Bool {
   remark.speaker == speaker
     and is_fresh(earlier, remark)
     and lineup.explains(remark)
-    and if is_denial is some(wanted) { remark.statement.is_denial == wanted }
+    and if casting is :fixed(_, denials) { remark.statement.is_denial == denials.has(earlier.size) }
 }
 
 fn draw_remark(
   edit rng: Rng,
+  casting: Casting,
   lineup: Lineup,
   speaker: Singer,
-  is_denial: Bool?,
   earlier: [Remark],
 ) -> Remark {
-  claim is_suitable(result, lineup, speaker, is_denial, earlier)
+  claim is_suitable(result, casting, lineup, speaker, earlier)
 
   loop {
     choice = rng.weighted(Form.all.map(form => form.weight)) else panic("the weights are positive")
     form = Form.all[choice]
-    if is_denial is some(wanted) and form.is_denial != wanted { continue }
+    if not casting.allows(earlier.size, form) { continue }
     is_first_person = rng.chance(chance_of_first_person)
 
     var suitable = List<Remark>()
     for subject in 0..9 {
-      invariant every found in suitable { is_suitable(found, lineup, speaker, is_denial, earlier) }
+      invariant every found in suitable { is_suitable(found, casting, lineup, speaker, earlier) }
 
       for object in 0..9 {
         statement = Statement {

@@ -90,7 +90,7 @@ test "the solver finishes just the remarks that the model does, at each grade be
   grade = each(Grade.easy, :medium)
   var rng = random.new(0), finished = 0
   for _ in 0..150 {
-    remarks = draw_remarks(edit rng, draw_lineup(edit rng))
+    remarks = draw_remarks(edit rng, :open, draw_lineup(edit rng, :open))
     is_finished = Notepad().exhausting(plain_kinds(grade), remarks).is_finished()
     expect (solver.solve(remarks, grade) is not none) == is_finished
     if is_finished { finished += 1 }
@@ -103,7 +103,11 @@ test "nobody talks about a pair twice, and no pair is put in the same relation t
   var rng = random.new(0)
   for _ in 0..300 {
     var topics = Set<(List<Singer>, Singer)>(), relations = Set<(List<Singer>, Relation)>()
-    for Remark { speaker, statement } in draw_remarks(edit rng, draw_lineup(edit rng)) {
+    for Remark { speaker, statement } in draw_remarks(
+      edit rng,
+      :open,
+      draw_lineup(edit rng, :open),
+    ) {
       pair = [statement.subject, statement.object].sorted()
       topics.add((pair, speaker))
       relations.add((pair, statement.relation))
@@ -117,8 +121,8 @@ test "the tenor and the altos use the same forms, both of themselves and of othe
   var rng = random.new(0)
   var by_tenor = Set<(Relation, Bool, Bool)>(), by_altos = Set<(Relation, Bool, Bool)>()
   for _ in 0..500 {
-    lineup = draw_lineup(edit rng)
-    for Remark { speaker, statement } in draw_remarks(edit rng, lineup) {
+    lineup = draw_lineup(edit rng, :open)
+    for Remark { speaker, statement } in draw_remarks(edit rng, :open, lineup) {
       form = (statement.relation, statement.is_denial, statement.singers().has(speaker))
       if speaker == lineup.tenor { by_tenor.add(form) } else { by_altos.add(form) }
     }
@@ -146,11 +150,11 @@ test "in each thousand hard cases, a tenor is cast with about as many denials as
   first = 1 + 10_000 * each(0..100)
   var tenors = [0; 3], altos = [0; 3]  // how many have no denial, one and two
   for number in first..first + 1000 {
-    casting = cast_hard_case(number)
-    expect 4 <= Set.of(casting.denials).size <= 5
+    :fixed(tenor, denials) = cast_hard_case(number) else panic("a hard case has a fixed casting")
+    expect 4 <= Set.of(denials).size <= 5
     for singer in 0..9 {
-      count = casting.denials.count(id => id / 2 == singer)
-      if singer == casting.tenor { tenors[count] += 1 } else { altos[count] += 1 }
+      count = denials.count(id => id / 2 == singer)
+      if singer == tenor { tenors[count] += 1 } else { altos[count] += 1 }
     }
   }
 
