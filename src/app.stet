@@ -72,7 +72,8 @@ pub fn Mode.asks_for_y(self) -> Bool {
   self is :confirming_accusation(_) | :confirming_new_case(_) | :confirming_quit
 }
 
-// The case is unsolved, and has work on the board or work that u could bring back.
+// The case is unsolved, and has work on the board or work that u could bring back. This is the
+// rule that `Game.has_work_to_lose` is held to, so it mustn't call that.
 spec fn has_work_to_lose(game: Game) -> Bool {
   not game.is_solved()
     and (game.board != Board {} or any earlier in game.history { earlier != Board {} })
@@ -235,7 +236,11 @@ pub fn App.press(edit self, key: Key) {
     :confirming_accusation(singer) => if key is :char('y') { @accuse(singer) }
     :typing_hint_number(digits) => @type_hint_number(digits, key)
     :choosing_grade => if named_grade(key) is some(grade) {
-      if @game.is_under_way() { @mode = :confirming_new_case(grade) } else { @start_case(grade) }
+      if @game.has_work_to_lose() {
+        @mode = :confirming_new_case(grade)
+      } else {
+        @start_case(grade)
+      }
     }
     :confirming_new_case(grade) => if key is :char('y') { @start_case(grade) }
     :reading_help => {}
@@ -280,7 +285,7 @@ fn App.play(edit self, key: Key) {
     :char('n') => @mode = :choosing_grade
     :char('k') | :function(1) => @mode = :reading_help
     :char('u') => @game.undo()
-    :char('q') => if @game.is_under_way() { @mode = :confirming_quit } else { @has_quit = true }
+    :char('q') => if @game.has_work_to_lose() { @mode = :confirming_quit } else { @has_quit = true }
     else => if named_singer(key) is some(singer) {
       @game.change_board((edit board) => {
         if key is :char('A'..='Z') {

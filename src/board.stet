@@ -51,7 +51,7 @@ pub fn Tiles.truth_of(self, statement: Statement) -> Bool? {
 }
 
 // Returns whether a tile already stands where the fact says that it must.
-pub fn Tiles.show(self, fact: Fact) -> Bool {
+pub fn Tiles.agree_with(self, fact: Fact) -> Bool {
   fact is :stands(singer, allowed) and @spots[singer] is some(spot) and allowed.has(spot)
 }
 

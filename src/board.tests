@@ -34,11 +34,13 @@ test "a statement is true or false of the tiles once both of its singers are pla
   expect tiles.truth_of(statement) == true and tiles.truth_of(statement.opposite()) == false
 }
 
-test "tiles show where a singer is, but never who the tenor is" {
+test "tiles can agree with a fact about a spot, but never with one about the tenor" {
   var tiles = Tiles.new()
   tiles.place(0, 1)
-  expect tiles.show(stands(0, [1, 2]))
-  expect not [stands(0, [2]), stands(1, [1, 2]), tenor_among([0])].any(fact => tiles.show(fact))
+  expect tiles.agree_with(stands(0, [1, 2]))
+  expect not [stands(0, [2]), stands(1, [1, 2]), tenor_among([0])].any(
+    fact => tiles.agree_with(fact)
+  )
 }
 
 test "a row is crossed out whole before it's restored" {

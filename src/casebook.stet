@@ -77,8 +77,9 @@ pub fn Case.solved(remarks: [Remark], limit: Grade) -> Case? {
   Case { remarks, deductions, answer: proof_only(answer) }
 }
 
-// This is for checking the player's work. The `never uses` claims in app and view keep it from all
-// code that chooses, words or draws a hint.
+// This is for checking the player's work. The `never uses` claims in app and view keep it from code
+// that words or draws a hint. Code that chooses a hint can't call it either, but could still learn
+// the answer by running a check.
 pub fn Case.work_out_answer(self) -> Lineup {
   claim result == @answer
 

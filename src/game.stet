@@ -122,7 +122,7 @@ pub fn Game.new(take case: Case) -> Game { Game { case } }
 pub fn Game.is_solved(self) -> Bool { @unmasked is not none }
 
 // Returns whether leaving now would lose any of the player's work, even if only undo can reach it.
-pub fn Game.is_under_way(self) -> Bool {
+pub fn Game.has_work_to_lose(self) -> Bool {
   not @is_solved() and (@board != Board {} or @history.any(earlier => earlier != Board {}))
 }
 
@@ -220,8 +220,8 @@ pub fn Game.accuse(edit self, accused: Singer) -> Verdict {
   verdict
 }
 
-// Returns the first deduction that the player hasn't read and the tiles don't already show. When
-// there's none, it goes back to the first that the tiles still have to catch up with.
+// Returns the first deduction that the player hasn't read and the tiles don't already agree with.
+// When there's none, it goes back to the first that the tiles still have to catch up with.
 pub fn Game.next_hint(self) -> Size? {
   claim if result is none { has_whole_answer(self) }
 
@@ -230,11 +230,11 @@ pub fn Game.next_hint(self) -> Size? {
 
 fn choose_hint(deductions: [Deduction], hints_read: [Size], tiles: Tiles) -> Size? {
   for at, deduction in deductions {
-    if not hints_read.has(at) and not tiles.show(deduction.step.fact) { return at }
+    if not hints_read.has(at) and not tiles.agree_with(deduction.step.fact) { return at }
   }
 
   deductions.find_where(deduction => {
-    deduction.step.fact is :stands(_, _) and not tiles.show(deduction.step.fact)
+    deduction.step.fact is :stands(_, _) and not tiles.agree_with(deduction.step.fact)
   })
 }
 

@@ -63,11 +63,11 @@ test "hints come in order, whatever is penciled in" (pencil: Pencil) {
   game.change_board((edit changed) => changed.pencil = pencil)
   for at in 0..game.case.deductions.size { expect game.take_hint() == at }
 
-  // The first is about the tenor, so the second is the first that the tiles don't show.
+  // The first is about the tenor, so the second is the first that the tiles don't agree with.
   expect game.take_hint() == 1
 }
 
-test "hints pass over what the tiles show, and come back to it if a tile moves" {
+test "hints pass over what the tiles agree with, and come back to it if a tile moves" {
   var game = arranged_game()
   while game.take_hint() is some(at) {
     expect game.case.deductions[at].step.fact is :tenor_among(_)

@@ -30,8 +30,8 @@ pub fn paragraphs(state: App) -> List<Run> {
         plain("Place a tile or make a mark first."),
       ]
       :checked(:no_slips) => [heading("No slips."), plain("Your tiles and marks fit the answer.")]
-      :checked(:slips(findings)) => slip_count(findings)
-      :oldest_slip(findings) => slip_page(findings)
+      :checked(:slips(findings)) => slip_count_page(findings)
+      :oldest_slip(findings) => oldest_slip_page(findings)
     }
     :choosing(command) => question(prompt(command), "Press a letter from a to i.")
     :confirming_accusation(singer) =>
@@ -148,7 +148,7 @@ fn objection(game: Game, accused: Singer, id: RemarkId) -> List<Run> {
   ]
 }
 
-fn slip_count(findings: Findings) -> List<Run> {
+fn slip_count_page(findings: Findings) -> List<Run> {
   [
     warning("{findings.count.with_noun("slip", "slips")}."),
     plain("Press s to show {if findings.count == 1 { "it" } else { "the oldest" }}."),
@@ -156,7 +156,7 @@ fn slip_count(findings: Findings) -> List<Run> {
   ]
 }
 
-fn slip_page(findings: Findings) -> List<Run> {
+fn oldest_slip_page(findings: Findings) -> List<Run> {
   label = wording.hint_label(findings.hint)
   [
     warning(wording.deed(findings.oldest)),
@@ -172,7 +172,7 @@ fn offer_to_go_back(findings: Findings) -> Run {
 }
 
 fn grade_menu(game: Game) -> List<Run> {
-  title = if game.is_under_way() { "Leave this case for a new one?" } else { "A new case" }
+  title = if game.has_work_to_lose() { "Leave this case for a new one?" } else { "A new case" }
   var menu: List<Run> = [heading(title)]
   for at, grade in Grade.all {
     kinds = Kind.all.filter(kind => kind.grade == grade).map(kind => "{kind.title}")

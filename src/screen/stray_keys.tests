@@ -135,6 +135,6 @@ test "wherever it's pressed, no key but Ctrl-C or a y that's asked for loses a c
     player.send(stroke)
     game = player.state.game
     expect player.has_quit() == (stroke == ctrl_c)
-    expect game.case.remarks == start.state.game.case.remarks and game.is_under_way()
+    expect game.case.remarks == start.state.game.case.remarks and game.has_work_to_lose()
   }
 }
