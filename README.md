@@ -163,7 +163,7 @@ All of it is in src/.
   grade.
 - board and game have the player's side, and slips compares a board with the answer. app has the
   keys, and wording has the English.
-- view lays out testimony, risers and panel.
+- view lays out testimony, risers and panel, and styles has what the first two share.
 - The tests in screen/ play the game through the view, with a file for each subject.
 - The tests' own helpers are model (the rules), notepad (the kinds of reasoning) and reader (the
   English). They're kept apart from the code that they check.

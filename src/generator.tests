@@ -8,10 +8,11 @@ import ./solver { Deduction, facts_at }
 // Making a case is the slow part, so each one is tried against all of these.
 fn expect_fair(grade: Grade, number: Int) {
   made = generate(grade, number)
+  expect made.grade() == grade
   expect_one_answer(made)
   expect_hints_forced(made)
-  expect_grade(made, grade)
   expect_grade_by_model(made, grade)
+  expect_stuck_in_reverse_order(made, grade)
 }
 
 fn expect_one_answer(made: Case) {
@@ -47,16 +48,6 @@ fn expect_hints_forced(made: Case) {
   }
 }
 
-// This makes every easier move that it can, in a different order from the solver's.
-fn expect_grade(made: Case, grade: Grade) {
-  expect made.grade() == grade
-  easier = Kind.all.filter(kind => Int(kind.grade) < Int(grade))
-  moves = easier.flat_map(kind => kind.moves(made.remarks)).reversed()
-  var known = Knowledge.new()
-  while not reasoning.replay(made.remarks, moves, edit known).is_empty() {}
-  expect not known.is_complete()
-}
-
 // The model can make each hint by the kind of reasoning in its title, and gets stuck a grade down.
 fn expect_grade_by_model(made: Case, grade: Grade) {
   for Deduction { step, remarks, earlier, trail } in made.deductions {
@@ -77,6 +68,16 @@ fn expect_grade_by_model(made: Case, grade: Grade) {
 
   easier = Grade.all.get(Int(grade) - 1) else return
   expect not Notepad().exhausting(plain_kinds(easier), made.remarks).is_finished()
+}
+
+// The order of the solver's own moves isn't what makes it get stuck a grade down. The model can't
+// show that, since it makes none of them.
+fn expect_stuck_in_reverse_order(made: Case, grade: Grade) {
+  easier = Kind.all.filter(kind => Int(kind.grade) < Int(grade))
+  moves = easier.flat_map(kind => kind.moves(made.remarks)).reversed()
+  var known = Knowledge.new()
+  while not reasoning.replay(made.remarks, moves, edit known).is_empty() {}
+  expect not known.is_complete()
 }
 
 test "a case has one answer, forced hints and the right grade" {

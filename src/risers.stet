@@ -2,6 +2,7 @@
 import extra/tui { Frame, Style }
 import ./app { App }
 import ./choir { Spot }
+import ./styles { slip_style }
 import ./wording
 
 pub const width = 39
@@ -25,7 +26,6 @@ const faint = Style { dim: true }
 const wood = Style { color: :yellow, dim: true }
 const cursor_style = Style { color: :cyan, bold: true }
 const tile_style = Style { bold: true, reverse: true }
-pub const slip_style = Style { color: :red, bold: true, reverse: true }
 
 pub fn draw(edit frame: Frame, state: App) {
   for row, line in outline { frame.put(0, row, line, wood) }

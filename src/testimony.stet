@@ -3,7 +3,7 @@ import extra/tui { Frame, Style }
 import ./app { App }
 import ./choir { Singer }
 import ./reasoning { RemarkId }
-import ./risers { slip_style }
+import ./styles { slip_style }
 import ./wording
 
 pub const height = 9

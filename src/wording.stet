@@ -28,7 +28,7 @@ pub fn series(words: [Text], conjunction: Str) -> Text {
   "{words[..words.size - 1].join(", ")} {conjunction} {words[words.size - 1]}"
 }
 
-pub fn name_series(singers: Nine, conjunction: Str) -> Text {
+fn name_series(singers: Nine, conjunction: Str) -> Text {
   series(singers.list().map(singer => "{name(singer)}"), conjunction)
 }
 

@@ -1,6 +1,6 @@
 // Checking the board, showing a slip and going back.
 import ../reader
-import ../risers
+import ../styles
 import ./player { arrangement, page_down, panel_after, player_after, screen_after }
 
 test "a check says how many slips there are, and not which" {
@@ -80,7 +80,7 @@ fn slips_drawn_after(keys: Str) -> List<(Int, Int, Text)> {
   for row, runs in player_after(keys).frame.runs() {
     var column = 0
     for run in runs {
-      if run.style == risers.slip_style { drawn.push((column, row, run.text)) }
+      if run.style == styles.slip_style { drawn.push((column, row, run.text)) }
       column += run.text.char_count()
     }
   }
