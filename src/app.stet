@@ -1,6 +1,6 @@
 // What each key does. This module knows nothing about how the screen is drawn.
 import random { Rng }
-import extra/tui { Key }
+import extra/tui { Event, Key }
 import ./board { Board }
 import ./casebook
 import ./choir { Singer, Spot }
@@ -72,6 +72,18 @@ pub fn Mode.asks_for_y(self) -> Bool {
   self is :confirming_accusation(_) | :confirming_new_case(_) | :confirming_quit
 }
 
+// Returns whether the game keeps this event to itself. If it doesn't, the screen goes on to quit at
+// Ctrl-C, suspend at Ctrl-Z or scroll the panel at PgUp and PgDn.
+pub fn Mode.keeps_from_screen(self, event: Event) -> Bool {
+  match event {
+    :key(:char('c'), :ctrl) => false
+    :key(:page_up | :page_down, :plain) => self is not :playing
+    :key(_, :plain) => true
+    :key(_, _) => @asks_for_y()
+    else => false
+  }
+}
+
 // The case is unsolved, and has work on the board or work that u could bring back. This is the
 // rule that `Game.has_work_to_lose` is held to, so it mustn't call that.
 spec fn has_work_to_lose(game: Game) -> Bool {
@@ -79,28 +91,38 @@ spec fn has_work_to_lose(game: Game) -> Bool {
     and (game.board != Board {} or any earlier in game.history { earlier != Board {} })
 }
 
-spec fn chooses_grade(mode: Mode, key: Key) -> Bool {
+spec fn chooses_grade(mode: Mode, key: Key?) -> Bool {
   mode is :choosing_grade and key is :char('1' | '2' | '3')
 }
 
-spec fn starts_new_case(state: App, key: Key) -> Bool {
+spec fn starts_new_case(state: App, key: Key?) -> Bool {
   (chooses_grade(state.mode, key) and not has_work_to_lose(state.game))
     or (state.mode is :confirming_new_case(_) and key is :char('y'))
 }
 
-spec fn asks_for_hint(mode: Mode, key: Key) -> Bool {
+spec fn asks_for_hint(mode: Mode, key: Key?) -> Bool {
   (mode is :playing and key is :char('?' | '[' | ']'))
     or (mode is :typing_hint_number(_) and key is :enter)
 }
 
-spec fn undoes_move(state: App, key: Key) -> Bool {
+spec fn undoes_move(state: App, key: Key?) -> Bool {
   state.mode is :playing
     and key is :char('u')
     and not state.game.is_solved()
     and not state.game.history.is_empty()
 }
 
-pub fn App.press(edit self, key: Key) {
+pub fn App.receive(edit self, event: Event) {
+  match event {
+    :key(key, :plain) => @press(key)
+    :key(_, _) | :unknown(_) => @press(none)
+    else => {}  // A paste isn't a key, so it can't answer a question or close one.
+  }
+}
+
+// `key` is none for one that has a modifier or no name. No such key has a job in the game, so it
+// can only go back from a question or clear a check.
+pub fn App.press(edit self, key: Key?) {
   // The answer is worked out only to make a case, to check the board and to go back.
   claim never uses casebook.lineup_reached except [generator.generate, Game.check, Game.go_back]
 
@@ -248,14 +270,12 @@ pub fn App.press(edit self, key: Key) {
   }
 }
 
-fn App.play(edit self, key: Key) {
+fn App.play(edit self, key: Key?) {
   proved require @mode is :playing
   claim if (old @game).is_solved() { @game.hints_taken == old @game.hints_taken }
 
   findings = @shown_findings()
-
-  // A hint stays up while the player acts on it. Other messages are about the board as it was.
-  if @message is not :hint(_) or key is :escape { @message = :briefing }
+  if clears_message(@message, key) { @message = :briefing }
 
   cursor = @cursor
   match key {
@@ -300,6 +320,16 @@ fn App.play(edit self, key: Key) {
   }
 }
 
+// A hint stays up while the player acts on it, and a check is gone at the next key. Other messages
+// are about the board as it was, so only paging, or a key with a modifier or no name, leaves them.
+table clears_message(message: Message, key: Key?) -> Bool {
+  :hint(_)                       | :escape                        => true
+  :hint(_)                       | _                              => false
+  :checked(_) or :oldest_slip(_) | _                              => true
+  _                              | :page_up or :page_down or none => false
+  _                              | _                              => true
+}
+
 fn App.carry_out(edit self, command: Command, singer: Singer) {
   proved require command is not :accuse or not @game.is_solved()
   proved require not @is_showing_check()
@@ -335,7 +365,7 @@ fn App.turn_hint(edit self, step: Int) {
   if 0 <= wanted < @game.case.deductions.size { @show_hint(wanted) }
 }
 
-fn App.type_hint_number(edit self, digits: Str, key: Key) {
+fn App.type_hint_number(edit self, digits: Str, key: Key?) {
   proved require not @is_showing_check()
 
   if key is :char(digit) and digit is '0'..='9' and digits.size < max_hint_digits {
@@ -369,7 +399,7 @@ fn App.shown_findings(self) -> Findings? {
 // too, except that undo may take back a pencil mark, and q asks before it loses one. A check
 // does look at the marks and the answer, so its result may differ, and so may where r goes back to.
 // If they choose a grade when just one of them has work to lose, only the other starts a new case.
-pub fn keys_ignore_pencil_and_answer(edit a: App, edit b: App, key: Key) -> ProofOnly<Bool> {
+pub fn keys_ignore_pencil_and_answer(edit a: App, edit b: App, key: Key?) -> ProofOnly<Bool> {
   proved require a.game.case.deductions == b.game.case.deductions
   proved require a.game.hints_read == b.game.hints_read, a.game.board.tiles == b.game.board.tiles
   proved require a.game.is_solved() == b.game.is_solved()
@@ -404,7 +434,7 @@ pub fn keys_ignore_pencil_and_answer(edit a: App, edit b: App, key: Key) -> Proo
 
 // T and the key after it accuse nobody, move no tile, and leave both the hint on the screen and the
 // next one as they were. If that key names a singer, they get the mark or lose it.
-pub fn pencilling_tenor_is_only_a_note(edit state: App, key: Key) -> ProofOnly<Bool> {
+pub fn pencilling_tenor_is_only_a_note(edit state: App, key: Key?) -> ProofOnly<Bool> {
   proved require state.mode is :playing and not state.game.is_solved()
   claim result
 
@@ -446,13 +476,13 @@ pub fn q_asks_before_losing_work(edit state: App) -> ProofOnly<Bool> {
   )
 }
 
-fn named_grade(key: Key) -> Grade? {
+fn named_grade(key: Key?) -> Grade? {
   :char(digit) = key else return none
   try Grade.all.get(Int(digit) - Int(Char('1')))
 }
 
 // Returns the singer who has this initial, in either case.
-fn named_singer(key: Key) -> Singer? {
+fn named_singer(key: Key?) -> Singer? {
   :char(letter) = key else return none
   Singer.of(Int(letter.lower_ascii()) - Int(Char('a')))
 }

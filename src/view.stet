@@ -1,6 +1,6 @@
 // Lays out the screen, and passes keys to the app.
 import extra/term_ui as ui
-import extra/tui { Run, Style }
+import extra/tui { Event, Run, Style }
 import ./app { App }
 import ./casebook
 import ./panel
@@ -80,33 +80,18 @@ pub fn show(edit state: App) {
 }
 
 fn pass_keys(edit state: App) {
-  ui.intercept_keys(event => {
-    :key(key, mods) = event else return false
-
-    // A key with a modifier is passed on in case it's Ctrl-C, and PgUp and PgDn scroll the panel.
-    // Like any other key, they back out of a question or clear a check. If the question asks for y,
-    // only Ctrl-C may do more than that.
-    if mods is not :plain or (state.mode is :playing and key is :page_up | :page_down) {
-      is_taken = state.mode.asks_for_y() and event is not :key(:char('c'), :ctrl)
-      back_out(edit state)
-      return is_taken
-    }
-
-    state.press(key)
-    if state.has_quit { ui.quit() }
-    true
-  })
+  ui.intercept_keys(event => pass_key(edit state, event))
 
   // A key that has no name, such as the keypad's 5 with Num Lock off, can't be intercepted.
-  ui.on_event(event => {
-    if event is :unknown(_) { back_out(edit state) }
-    false
-  })
+  ui.on_event(event => event is :unknown(_) and pass_key(edit state, event))
 }
 
-// Closes a question or clears a check. Unlike Esc, this never closes a hint.
-fn back_out(edit state: App) {
-  if state.mode is not :playing or state.is_showing_check() { state.press(:escape) }
+// Returns whether the event stops here.
+fn pass_key(edit state: App, event: Event) -> Bool {
+  is_kept = state.mode.keeps_from_screen(event)
+  state.receive(event)
+  if state.has_quit { ui.quit() }
+  is_kept
 }
 
 fn case_screen(state: App) {
