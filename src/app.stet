@@ -1,4 +1,6 @@
 // What each key does. This module knows nothing about how the screen is drawn.
+part app_proofs
+
 import random { Rng }
 import extra/tui { Event, Key }
 import ./board { Board }
@@ -392,88 +394,6 @@ pub fn App.is_showing_check(self) -> Bool { @message is :checked(_) | :oldest_sl
 // Returns what the check on the screen found, if it reports any slips.
 fn App.shown_findings(self) -> Findings? {
   if @message is :checked(:slips(findings)) | :oldest_slip(findings) { findings } else { none }
-}
-
-// Two players have the same deductions, hints and tiles, but any pencil marks and any answers.
-// Whatever key they both press, they're shown the same hint. What the next key acts on stays alike
-// too, except that undo may take back a pencil mark, and q asks before it loses one. A check
-// does look at the marks and the answer, so its result may differ, and so may where r goes back to.
-// If they choose a grade when just one of them has work to lose, only the other starts a new case.
-pub fn keys_ignore_pencil_and_answer(edit a: App, edit b: App, key: Key?) -> ProofOnly<Bool> {
-  proved require a.game.case.deductions == b.game.case.deductions
-  proved require a.game.hints_read == b.game.hints_read, a.game.board.tiles == b.game.board.tiles
-  proved require a.game.is_solved() == b.game.is_solved()
-  proved require a.cursor == b.cursor, a.mode == b.mode
-  proved require a.message == b.message or (a.is_showing_check() and b.is_showing_check())
-  proved require if chooses_grade(a.mode, key) {
-    has_work_to_lose(a.game) == has_work_to_lose(b.game)
-  }
-
-  claim result
-
-  follows_check = a.mode is :playing and a.is_showing_check()
-  a.press(key)
-  b.press(key)
-
-  proof_only(
-    (a.message == b.message
-        or (a.message is :verdict(_, _) and b.message is :verdict(_, _))
-        or (a.is_showing_check() and b.is_showing_check())
-        or (follows_check
-          and key is :char('s')
-          and a.message is not :hint(_)
-          and b.message is not :hint(_)))
-      and a.game.hints_read == b.game.hints_read
-      and (a.game.board.tiles == b.game.board.tiles
-        or key is :char('u')
-        or (follows_check and key is :char('r')))
-      and a.cursor == b.cursor
-      and (a.mode == b.mode or key is :char('q')),
-  )
-}
-
-// T and the key after it accuse nobody, move no tile, and leave both the hint on the screen and the
-// next one as they were. If that key names a singer, they get the mark or lose it.
-pub fn pencilling_tenor_is_only_a_note(edit state: App, key: Key?) -> ProofOnly<Bool> {
-  proved require state.mode is :playing and not state.game.is_solved()
-  claim result
-
-  spec before = state
-  state.press(:char('T'))
-  state.press(key)
-
-  spec (was, now) = (before.game, state.game)
-  proof_only(
-    state.mode is :playing
-      and not now.is_solved()
-      and now.wrong_accusations == was.wrong_accusations
-      and now.board.tiles == was.board.tiles
-      and now.hints_read == was.hints_read
-      and now.next_hint() == was.next_hint()
-      and (if before.message is :hint(_) { state.message == before.message })
-      and if named_singer(key) is some(singer) {
-        (now.board.pencil.tenor == singer) != (was.board.pencil.tenor == singer)
-      } else {
-        now.board == was.board
-      },
-  )
-}
-
-// q quits at once, unless an unsolved case has work on the board or work that u could bring back.
-pub fn q_asks_before_losing_work(edit state: App) -> ProofOnly<Bool> {
-  proved require state.mode is :playing and not state.has_quit
-  claim result
-
-  spec game = state.game
-  state.press(:char('q'))
-
-  proof_only(
-    if has_work_to_lose(game) {
-      state.mode is :confirming_quit and not state.has_quit
-    } else {
-      state.has_quit
-    },
-  )
 }
 
 fn named_grade(key: Key?) -> Grade? {

@@ -238,8 +238,8 @@ fn choose_hint(deductions: [Deduction], hints_read: [Size], tiles: Tiles) -> Siz
   })
 }
 
-// Neither the pencil marks nor the answer has any say in which hint comes next.
-pub proof fn hints_ignore_pencil_and_answer(a: Game, b: Game) {
+// The pencil marks have no say in which hint comes next.
+pub proof fn next_hint_ignores_pencil(a: Game, b: Game) {
   require a.case.deductions == b.case.deductions
   require a.hints_read == b.hints_read, a.board.tiles == b.board.tiles
 
