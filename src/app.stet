@@ -1,5 +1,5 @@
 // What each key does. This module knows nothing about how the screen is drawn.
-part app_proofs
+part app_rules, app_proofs
 
 import random { Rng }
 import extra/tui { Event, Key }
@@ -86,34 +86,6 @@ pub fn Mode.keeps_from_screen(self, event: Event) -> Bool {
   }
 }
 
-// The case is unsolved, and has work on the board or work that u could bring back. This is the
-// rule that `Game.has_work_to_lose` is held to, so it mustn't call that.
-spec fn has_work_to_lose(game: Game) -> Bool {
-  not game.is_solved()
-    and (game.board != Board {} or any earlier in game.history { earlier != Board {} })
-}
-
-spec fn chooses_grade(mode: Mode, key: Key?) -> Bool {
-  mode is :choosing_grade and key is :char('1' | '2' | '3')
-}
-
-spec fn starts_new_case(state: App, key: Key?) -> Bool {
-  (chooses_grade(state.mode, key) and not has_work_to_lose(state.game))
-    or (state.mode is :confirming_new_case(_) and key is :char('y'))
-}
-
-spec fn asks_for_hint(mode: Mode, key: Key?) -> Bool {
-  (mode is :playing and key is :char('?' | '[' | ']'))
-    or (mode is :typing_hint_number(_) and key is :enter)
-}
-
-spec fn undoes_move(state: App, key: Key?) -> Bool {
-  state.mode is :playing
-    and key is :char('u')
-    and not state.game.is_solved()
-    and not state.game.history.is_empty()
-}
-
 pub fn App.receive(edit self, event: Event) {
   match event {
     :key(key, :plain) => @press(key)
@@ -128,129 +100,17 @@ pub fn App.press(edit self, key: Key?) {
   // The answer is worked out only to make a case, to check the board and to go back.
   claim never uses casebook.lineup_reached except [generator.generate, Game.check, Game.go_back]
 
-  // No key quits or replaces a case that has the player's work in it, until they've answered y.
-  claim if has_work_to_lose(old @game) and not ((old @mode).asks_for_y() and key is :char('y')) {
-    identical(@game.case, old @game.case) and @number == old @number and @has_quit == old @has_quit
-  }
-
-  // If a question asks for y, any other key goes back and does nothing else.
-  claim if (old @mode).asks_for_y() and key is not :char('y') {
-    identical(self, App { ..old self, mode: :playing })
-  }
-
-  // If there's work to lose, choosing a grade only asks about it.
-  claim if chooses_grade(old @mode, key) and has_work_to_lose(old @game) {
-    (@mode is :confirming_new_case(grade) and named_grade(key) == grade)
-      and identical(@game, old @game)
-      and @message == old @message
-  }
-
-  // Only choosing a grade, with a y if that's asked for, replaces the case. It then starts afresh.
+  // These rules are in app_rules.stet.
+  claim keeps_work_until_y(old self, key, self)
   claim if starts_new_case(old self, key) {
-    @game.board == Board {}
-      and @game.hints_read.is_empty()
-      and @game.wrong_accusations == 0
-      and @game.checks_made == 0
-      and @game.last_checked == Board {}
-      and @game.unmasked is none
-      and @message is :briefing
+    is_fresh_start(self)
   } else {
     identical(@game.case, old @game.case)
-  }
-
-  // Only the hint keys use up a hint or bring one up, so a pencil mark, !, s or r never does.
-  claim if not asks_for_hint(old @mode, key) and not starts_new_case(old self, key) {
-    @game.hints_read == old @game.hints_read
-      and if @message is :hint(_) { @message == old @message }
-  }
-
-  // Asking for a hint brings one up, unless the player has the whole answer already.
-  claim if old @mode is :playing and key is :char('?') {
-    @message is :hint(_) or has_whole_answer(@game)
-  }
-
-  // ! checks an unsolved case, and that counts unless the board is empty or was the last to count.
-  // No other key counts as a check.
-  claim if old @mode is :playing and key is :char('!') and not (old @game).is_solved() {
-    is_counted = @game.board != Board {} and @game.board != old @game.last_checked
-    @message is :checked(_)
-      and @game.checks_made - old @game.checks_made == (if is_counted { 1 } else { 0 })
-      and @game.last_checked == if is_counted { @game.board } else { old @game.last_checked }
-  } else if not starts_new_case(old self, key) {
-    @game.checks_made == old @game.checks_made and @game.last_checked == old @game.last_checked
-  }
-
-  // Checking and showing a slip leave the board, the undos and the cursor as they were.
-  claim if key is :char('!' | 's') {
-    @game.board == old @game.board and @game.history == old @game.history and @cursor == old @cursor
-  }
-
-  // s shows the slip that the check found. r goes back as many moves as it offered, to a board with
-  // no slip. At other times, r leaves the board alone.
-  claim if old @message is :checked(:slips(findings)) | :oldest_slip(findings) {
-    (if key is :char('s') { @message == :oldest_slip(findings) })
-      and if key is :char('r') {
-        @game.board == (old @game.history)[old @game.history.size - findings.moves_back]
-          and @game.board != old @game.board
-          and slip_count(@game.board, @game.case.answer) == 0
-      }
-  } else if key is :char('r') {
-    @game.board == old @game.board
-  }
-
-  // Any change to the board is one move, and u takes back the latest. So the history has only
-  // boards that the player really had, and one u reverses going back.
-  claim if starts_new_case(old self, key) {
-    @game.history.is_empty()
-  } else if undoes_move(old self, key) {
-    old @game.history == @game.history + [@game.board]
-  } else if @game.board == old @game.board {
-    @game.history == old @game.history
-  } else {
-    @game.history == old @game.history + [old @game.board]
-  }
-
-  // A hint's number opens that hint and no other. Any other number costs nothing.
-  claim if old @mode is :typing_hint_number(digits) and key is :enter {
-    if digits.to_int() is some(number) and 1 <= number <= @game.case.deductions.size {
-      (@message is :hint(at) and at == number - 1) and every other: Size {
-        @game.hints_read.has(other) == (other == number - 1 or (old @game.hints_read).has(other))
-      }
-    } else {
-      @game.hints_read == old @game.hints_read
-    }
-  }
-
-  // A confirmed accusation gets a fair verdict, and counts once if it's wrong. No other key counts.
-  claim if old @mode is :confirming_accusation(accused) and key is :char('y') {
-    @message is :verdict(named, verdict)
-      and named == accused
-      and is_fair_verdict(@game.case, @game.board.tiles, accused, verdict)
-      and @game.board == old @game.board
-      and @game.wrong_accusations - old @game.wrong_accusations
-        == if verdict is :refuted_by(_) { 1 } else { 0 }
-  } else if not starts_new_case(old self, key) {
-    @game.wrong_accusations == old @game.wrong_accusations
-  }
-
-  // A confirmed accusation solves the case exactly when it's right, and no other key solves it.
-  claim if old @mode is :confirming_accusation(accused) and key is :char('y') {
-    @game.unmasked
-      == if is_answer(old @game.case, old @game.board.tiles, accused) {
-        accused
-      } else {
-        old @game.unmasked
-      }
-  } else if not starts_new_case(old self, key) {
-    @game.unmasked == old @game.unmasked
-  }
-
-  // A solved case keeps its board and its score, until a new case takes its place.
-  claim if (old @game).is_solved() and not starts_new_case(old self, key) {
-    @game.board == old @game.board
-      and @game.hints_taken == old @game.hints_taken
-      and @game.checks_made == old @game.checks_made
-      and @game.wrong_accusations == old @game.wrong_accusations
+      and follows_question_rules(old self, key, self)
+      and follows_undo_rules(old self, key, self)
+      and follows_hint_rules(old self, key, self)
+      and follows_check_rules(old self, key, self)
+      and follows_accusation_rules(old self, key, self)
   }
 
   // A question takes one key, and any key that doesn't answer it cancels it.
