@@ -27,8 +27,6 @@ None.
 
 ## Other rules
 ### Cases
-- A grade and a case number always make the same case in one version of the program. Nothing is
-  saved.
 - The kinds of reasoning that a case lists are those that its hints use, even inside a supposition.
   Another route may avoid some of them, but not all that belong to its grade.
 - A hard case typically starts within half a second, and each of cases 1 to 1000 within five.

@@ -13,6 +13,14 @@ test "the remarks, tiles and pencil marks are all on the screen" {
   expect lines[22] == "              Dot Eve Fay Gus Hal Ivy"
 }
 
+const readme: Str = embed "../README.md"
+
+test "the first case in README.md plays as it's shown there" {
+  picture = screen_after("2c3g#7\r").lines().map(line => "    {line}")
+  expect readme.lines().join("\n").contains(picture.join("\n"))
+  expect panel_after("2c3g#7\r4a7b6d1e8f9h5itgy").starts_with("♪ Solved! Gus is the tenor.")
+}
+
 test "the line of keys shows the check, and is whole" {
   expect screen_after("").lines()[23]
     == " a-i place  A-I cross  v alto  t accuse  ? hint  ! check  n new  k help  q quit"
